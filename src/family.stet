@@ -1,0 +1,24 @@
+// The monkey families, and the things that they care about.
+
+pub const family_count = 5
+
+pub table Family | title: Str {
+  langurs        | "Langurs"
+  macaques       | "Macaques"
+  howlers        | "Howlers"
+  tamarins       | "Tamarins"
+  capuchins      | "Capuchins"
+}
+
+pub type Resource = fruit | water | shade
+
+// A number for each resource: what a room yields, what a family gets, or how much it cares.
+pub data Amounts { fruit: Int = 0, water: Int = 0, shade: Int = 0 }
+
+pub fn Amounts.get(self, resource: Resource) -> Int {
+  match resource {
+    :fruit => @fruit
+    :water => @water
+    :shade => @shade
+  }
+}

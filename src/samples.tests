@@ -1,0 +1,34 @@
+// A small palace whose votes can be worked out by hand. `=` and `"` are open doors, `#` is a shut
+// one, and a letter is the holder's initial.
+//
+//      0     1     2     3     4 throne
+//                              #
+//      5     6     7     8     9C
+//                              "
+//     10    11L # 12T = 13T = 14C
+//            "     #
+//     15H = 16  = 17M   18    19
+//        courtyard
+import ./family { Amounts }
+import ./palace { Chamber, Palace }
+
+pub fn sample_palace() -> Palace {
+  var built = Palace {}
+  built.rooms[11] = Chamber { holder: :langurs, yield: Amounts { fruit: 6 } }
+  built.rooms[17] = Chamber { holder: :macaques, yield: Amounts { water: 6 } }
+  built.rooms[15] = Chamber { holder: :howlers, yield: Amounts { shade: 7 } }
+  built.rooms[12] = Chamber { holder: :tamarins, yield: Amounts { water: 8 } }
+  built.rooms[13] = Chamber { holder: :tamarins, yield: Amounts { shade: 6 } }
+  built.rooms[14] = Chamber { holder: :capuchins, yield: Amounts { fruit: 4 } }
+  built.rooms[9] = Chamber { holder: :capuchins }
+  built.set_between(15, 16, :open_door)
+  built.set_between(16, 17, :open_door)
+  built.set_between(11, 16, :open_door)
+  built.set_between(12, 13, :open_door)
+  built.set_between(13, 14, :open_door)
+  built.set_between(9, 14, :open_door)
+  built.set_between(11, 12, :shut_door)
+  built.set_between(12, 17, :shut_door)
+  built.set_between(4, 9, :shut_door)
+  built
+}
