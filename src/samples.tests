@@ -9,7 +9,9 @@
 //            "     #
 //     15H = 16  = 17M   18    19
 //        courtyard
+import random
 import ./family { Amounts }
+import ./grid
 import ./palace { Chamber, Palace }
 
 pub fn sample_palace() -> Palace {
@@ -30,5 +32,17 @@ pub fn sample_palace() -> Palace {
   built.set_between(11, 12, :shut_door)
   built.set_between(12, 17, :shut_door)
   built.set_between(4, 9, :shut_door)
+  built
+}
+
+// The same rooms, with a door between every two, of which about half are open.
+pub fn random_doors(seed: u32) -> Palace {
+  var built = sample_palace(), rng = random.new(seed)
+  for room in grid.all_rooms() {
+    for next in grid.neighbors(room) {
+      built.set_between(room, next, if rng.chance(0.55) { :open_door } else { :shut_door })
+    }
+  }
+
   built
 }

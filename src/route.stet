@@ -1,0 +1,43 @@
+// Finding a way through the open doors.
+import ./grid { Room, room_count }
+import ./palace { Palace }
+
+// Says that `route` lists the rooms of a walk from one room to another, through open doors.
+pub spec fn leads(palace: Palace, route: [Room], from: Room, to: Room) -> Bool {
+  route.size > 0
+    and route[0] == from
+    and route[route.size - 1] == to
+    and every i in 1..route.size { palace.is_open(route[i - 1], route[i]) }
+}
+
+// Returns a route with the fewest steps, including both its ends.
+pub fn find(palace: Palace, from: Room, to: Room) -> List<Room>? {
+  claim if result is some(route) { leads(palace, route, from, to) }
+
+  var is_seen = [false; room_count], routes: List<List<Room>> = [[from]], at = 0
+  is_seen[from] = true
+  while at < routes.size {
+    invariant every route in routes {
+      route.size > 0 and leads(palace, route, from, route[route.size - 1])
+    }
+
+    route = routes[at]
+    end = route[route.size - 1]
+    if end == to { return route }
+
+    for next in grid.neighbors(end) {
+      invariant every known in routes {
+        known.size > 0 and leads(palace, known, from, known[known.size - 1])
+      }
+
+      if palace.is_open(end, next) and not is_seen[next] {
+        is_seen[next] = true
+        routes.push(route + [next])
+      }
+    }
+
+    at += 1
+  }
+
+  none
+}
