@@ -1,0 +1,69 @@
+// How each family makes up its mind, and how the votes are counted.
+import ./family { Amounts, Family, Resource }
+import ./grid { throne_room }
+import ./palace { Motion }
+
+pub type Stance = aye | nay | abstain
+
+// Everything that decides one family's vote. The screen explains the vote from this same record.
+pub data Ballot {
+  family: Family,
+  adults: Int,
+  tastes: Amounts,  // what one of each resource is worth to the family
+  before: Amounts,
+  after: Amounts,
+  favors: Int = 0,
+  pledge: Int = 0,  // more favors, or a negative number for a broken promise
+}
+
+pub fn Ballot.gain_in(self, resource: Resource) -> Int {
+  (@after.get(resource) - @before.get(resource)) * @tastes.get(resource)
+}
+
+pub fn Ballot.gain(self) -> Int { @gain_in(:fruit) + @gain_in(:water) + @gain_in(:shade) }
+
+pub fn Ballot.total(self) -> Int { @gain() + @favors + @pledge }
+
+spec fn worth(amounts: Amounts, tastes: Amounts) -> Int {
+  amounts.fruit * tastes.fruit + amounts.water * tastes.water + amounts.shade * tastes.shade
+}
+
+pub fn Ballot.stance(self) -> Stance {
+  spec offered = worth(@after, @tastes) + @favors + @pledge
+  claim (result is :aye) == (offered > worth(@before, @tastes))
+  claim (result is :nay) == (offered < worth(@before, @tastes))
+
+  if @total() > 0 { :aye } else if @total() < 0 { :nay } else { :abstain }
+}
+
+// True if the family votes aye, but wouldn't have without the favors that it owes.
+pub fn Ballot.relies_on_favors(self) -> Bool { @stance() is :aye and @gain() + @pledge <= 0 }
+
+pub fn opens_throne_room(motion: Motion) -> Bool {
+  motion is :open(a, b) and (a == throne_room or b == throne_room)
+}
+
+pub data Vote { motion: Motion, ballots: List<Ballot> }
+
+pub fn Vote.count(self, stance: Stance) -> Int {
+  @ballots.sum(ballot => if ballot.stance() == stance { ballot.adults } else { 0 })
+}
+
+// A motion needs more than half of all the adults, or two thirds to open the throne room.
+pub fn Vote.needed(self) -> Int {
+  adults = @ballots.sum(ballot => ballot.adults)
+  if opens_throne_room(@motion) { (2 * adults).ceil_div(3) } else { adults.floor_div(2) + 1 }
+}
+
+pub fn Vote.is_carried(self) -> Bool {
+  spec ayes = @ballots.filter(ballot => ballot.stance() is :aye).sum(ballot => ballot.adults)
+  spec others = @ballots.sum(ballot => ballot.adults) - ayes
+  claim result == if opens_throne_room(@motion) { ayes >= 2 * others } else { ayes > others }
+
+  @count(:aye) >= @needed()
+}
+
+pub proof fn every_adult_is_counted_once(vote: Vote) {
+  claim vote.count(:aye) + vote.count(:nay) + vote.count(:abstain)
+    == vote.ballots.sum(ballot => ballot.adults)
+}
