@@ -1,4 +1,5 @@
 // The monkey families, and the things that they care about.
+import ./grid { Room }
 
 pub const family_count = 5
 
@@ -21,4 +22,10 @@ pub fn Amounts.get(self, resource: Resource) -> Int {
     :water => @water
     :shade => @shade
   }
+}
+
+// What the mapmaker learns by meeting a family.
+pub data Wishes {
+  tastes: Amounts,  // what one of each resource is worth to it
+  wanted_rooms: List<Room>,
 }

@@ -43,10 +43,12 @@ pub fn Palace.is_held_by(self, room: Room, family: Family) -> Bool {
   @rooms[room].holder == some(family)
 }
 
+pub fn Palace.houses(self, family: Family) -> Bool {
+  any room in 0..room_count { @rooms[room].holder == some(family) }
+}
+
 pub spec fn houses_every_family(palace: Palace) -> Bool {
-  every family: Family {
-    any room in 0..room_count { palace.rooms[room].holder == some(family) }
-  }
+  every family: Family { palace.houses(family) }
 }
 
 fn Palace.holds_another(self, family: Family, room: Room) -> Bool {

@@ -41,3 +41,38 @@ pub fn find(palace: Palace, from: Room, to: Room) -> List<Room>? {
 
   none
 }
+
+// Unlike a list in code, this may be of any length.
+spec data Walk { rooms: List<Room> }
+
+pub spec fn is_connected(palace: Palace, from: Room, to: Room) -> Bool {
+  any walk: Walk { leads(palace, walk.rooms, from, to) }
+}
+
+proof fn walk_connects(palace: Palace, walk: Walk, from: Room, to: Room) {
+  require leads(palace, walk.rooms, from, to)
+
+  claim is_connected(palace, from, to)
+}
+
+pub proof fn route_connects(palace: Palace, route: [Room], from: Room, to: Room) {
+  require leads(palace, route, from, to)
+
+  claim is_connected(palace, from, to)
+
+  walk_connects(palace, Walk { rooms: route }, from, to)
+}
+
+// Doors work both ways, so a step never loses the way back.
+pub proof fn can_step_back(palace: Palace, from: Room, next: Room, to: Room) {
+  require is_connected(palace, from, to), palace.is_open(from, next)
+
+  claim is_connected(palace, next, to)
+
+  prove palace.is_open(next, from)
+  prove every walk: Walk {
+    if leads(palace, walk.rooms, from, to) { is_connected(palace, next, to) }
+  } by {
+    walk_connects(palace, Walk { rooms: [next] + walk.rooms }, next, to)
+  }
+}

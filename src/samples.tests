@@ -10,7 +10,8 @@
 //     15H = 16  = 17M   18    19
 //        courtyard
 import random
-import ./family { Amounts }
+import ./family { Amounts, Wishes }
+import ./game { Setup }
 import ./grid
 import ./palace { Chamber, Palace }
 
@@ -45,4 +46,17 @@ pub fn random_doors(seed: u32) -> Palace {
   }
 
   built
+}
+
+pub fn sample_setup() -> Setup {
+  Setup {
+    palace: sample_palace(),
+    wishes: [
+      Wishes { tastes: Amounts { fruit: 1, water: 3, shade: 2 }, wanted_rooms: [12, 13] },
+      Wishes { tastes: Amounts { fruit: 3, water: 2, shade: 1 }, wanted_rooms: [14] },
+      Wishes { tastes: Amounts { fruit: 2, water: 1, shade: 3 }, wanted_rooms: [13] },
+      Wishes { tastes: Amounts { fruit: 3, water: 1, shade: 2 }, wanted_rooms: [14] },
+      Wishes { tastes: Amounts { fruit: 1, water: 2, shade: 3 }, wanted_rooms: [13] },
+    ],
+  }
 }

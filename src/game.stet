@@ -1,0 +1,55 @@
+// One expedition into the palace: where the mapmaker is, what she knows, and how she stands with
+// each family. The parts have what she can do.
+part walking
+
+import ./family { Family, Wishes, family_count }
+import ./grid { Direction, Room, courtyard, room_count, throne_room }
+import ./palace { Palace, houses_every_family }
+import ./route { is_connected }
+
+pub const daylight_hours = 10
+
+// The palace as the mapmaker finds it.
+pub data Setup { palace: Palace, wishes: [Wishes; family_count] }
+
+// How much of a room is on her map. She knows the yield and the holder of a room that she has
+// glimpsed, and also the doors of one that she has visited.
+pub type Mapping = unknown | glimpsed | visited
+
+pub data Relation { is_met: Bool = false }
+
+pub type Game {
+  pub readonly palace: Palace,
+  pub readonly wishes: [Wishes; family_count],
+  pub readonly relations: [Relation; family_count] = [Relation {}; family_count],
+  pub readonly map: [Mapping; room_count] = [:unknown; room_count],
+  pub readonly position: Room = courtyard,
+  pub readonly day: Int = 1,
+  pub readonly hours: Int = daylight_hours,
+}
+  // **The way back.** The mapmaker can always walk to the courtyard through open doors.
+  claim is_connected(@palace, @position, courtyard)
+  claim houses_every_family(@palace)
+  claim 0 <= @hours <= daylight_hours and @day >= 1
+
+pub fn Game.new(setup: Setup) -> Game {
+  require Family.all.all(family => setup.palace.houses(family))
+
+  proof route.route_connects(setup.palace, [courtyard], courtyard, courtyard)
+  var game = Game { palace: setup.palace, wishes: setup.wishes }
+  game.look_around()
+  game
+}
+
+pub fn Game.is_won(self) -> Bool { @position == throne_room }
+
+pub fn Game.relation(self, family: Family) -> Relation { @relations[Int(family)] }
+
+// The families take turns to send a Speaker to the courtyard, so she can deal with each of them
+// even if all its rooms are shut away.
+pub fn Game.speaker(self) -> Family { Family.all[(@day - 1) % family_count] }
+
+// The family that she would find in a room.
+pub fn Game.host_of(self, room: Room) -> Family? {
+  if room == courtyard { @speaker() } else { @palace.rooms[room].holder }
+}
