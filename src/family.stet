@@ -24,8 +24,13 @@ pub fn Amounts.get(self, resource: Resource) -> Int {
   }
 }
 
+pub const gift_kinds = 5
+
+pub type Gift = mirror | bell | comb | drum | ribbon
+
 // What the mapmaker learns by meeting a family.
 pub data Wishes {
   tastes: Amounts,  // what one of each resource is worth to it
   wanted_rooms: List<Room>,
+  favorite: Gift,
 }

@@ -1,8 +1,8 @@
 // One expedition into the palace: where the mapmaker is, what she knows, and how she stands with
 // each family. The parts have what she can do.
-part walking
+part bargaining, walking
 
-import ./family { Family, Wishes, family_count }
+import ./family { Family, Gift, Wishes, family_count, gift_kinds }
 import ./grid { Direction, Room, courtyard, room_count, throne_room }
 import ./palace { Palace, houses_every_family }
 import ./route { is_connected }
@@ -10,19 +10,29 @@ import ./route { is_connected }
 pub const daylight_hours = 10
 
 // The palace as the mapmaker finds it.
-pub data Setup { palace: Palace, wishes: [Wishes; family_count] }
+pub data Setup {
+  palace: Palace,
+  wishes: [Wishes; family_count],
+  loose_gifts: [Gift?; room_count] = [none; room_count],
+}
 
 // How much of a room is on her map. She knows the yield and the holder of a room that she has
 // glimpsed, and also the doors of one that she has visited.
 pub type Mapping = unknown | glimpsed | visited
 
-pub data Relation { is_met: Bool = false }
+pub data Relation {
+  is_met: Bool = false,
+  favors: Size = 0,          // what the family owes her
+  promised_by: Int? = none,  // the night by which she said that she'd win it a room
+}
 
 pub type Game {
   pub readonly palace: Palace,
   pub readonly wishes: [Wishes; family_count],
   pub readonly relations: [Relation; family_count] = [Relation {}; family_count],
   pub readonly map: [Mapping; room_count] = [:unknown; room_count],
+  pub readonly loose_gifts: [Gift?; room_count],
+  pub readonly satchel: [Size; gift_kinds] = [0; gift_kinds],
   pub readonly position: Room = courtyard,
   pub readonly day: Int = 1,
   pub readonly hours: Int = daylight_hours,
@@ -36,7 +46,7 @@ pub fn Game.new(setup: Setup) -> Game {
   require Family.all.all(family => setup.palace.houses(family))
 
   proof route.route_connects(setup.palace, [courtyard], courtyard, courtyard)
-  var game = Game { palace: setup.palace, wishes: setup.wishes }
+  var game = Game { palace: setup.palace, wishes: setup.wishes, loose_gifts: setup.loose_gifts }
   game.look_around()
   game
 }
@@ -44,6 +54,8 @@ pub fn Game.new(setup: Setup) -> Game {
 pub fn Game.is_won(self) -> Bool { @position == throne_room }
 
 pub fn Game.relation(self, family: Family) -> Relation { @relations[Int(family)] }
+
+pub fn Game.wishes_of(self, family: Family) -> read Wishes { @wishes[Int(family)] }
 
 // The families take turns to send a Speaker to the courtyard, so she can deal with each of them
 // even if all its rooms are shut away.

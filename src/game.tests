@@ -28,3 +28,33 @@ test "walls, shut doors and dusk stop her" {
   expect game.hours == 1
   expect game.walk(:east) fails :too_dark
 }
+
+test "she picks a gift up once, and can give it once" {
+  var game = sample_game()
+  for direction in [Direction.east, :west, :east] { game.walk(direction) }
+  expect game.give(:comb) == :macaques and game.relation(:macaques).favors == 3
+  expect game.give(:comb) fails :not_carried
+}
+
+test "a favorite gift is worth more, and a family that owes her lets her hurry through" {
+  var game = sample_game()
+  expect game.give(:mirror) == :langurs and game.relation(:langurs).favors == 7
+  expect game.hours_to_enter(11) == 1 and game.hours_to_enter(17) == 2
+}
+
+test "there's nobody to bargain with in an empty room" {
+  var setup = sample_setup()
+  setup.palace.set_between(10, 15, :open_door)
+  var game = Game.new(setup)
+  for direction in [Direction.west, :north] { game.walk(direction) }
+  expect game.give(:mirror) fails :nobody_here
+  expect game.collect_pledge() fails :nobody_here
+}
+
+test "she can have only one promise waiting" {
+  var game = sample_game()
+  expect game.collect_pledge() == :langurs and game.pledge_of(:langurs) == :promised(3)
+  expect game.collect_pledge() fails :already_pledged
+  game.walk(:east)
+  expect game.collect_pledge() fails :promised_to(:langurs)
+}

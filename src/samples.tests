@@ -10,7 +10,7 @@
 //     15H = 16  = 17M   18    19
 //        courtyard
 import random
-import ./family { Amounts, Wishes }
+import ./family { Amounts, Gift, Wishes }
 import ./game { Setup }
 import ./grid
 import ./palace { Chamber, Palace }
@@ -49,14 +49,38 @@ pub fn random_doors(seed: u32) -> Palace {
 }
 
 pub fn sample_setup() -> Setup {
+  var loose_gifts: [Gift?; grid.room_count] = [none; grid.room_count]
+  loose_gifts[16] = :mirror
+  loose_gifts[17] = :comb
   Setup {
     palace: sample_palace(),
+    loose_gifts,
     wishes: [
-      Wishes { tastes: Amounts { fruit: 1, water: 3, shade: 2 }, wanted_rooms: [12, 13] },
-      Wishes { tastes: Amounts { fruit: 3, water: 2, shade: 1 }, wanted_rooms: [14] },
-      Wishes { tastes: Amounts { fruit: 2, water: 1, shade: 3 }, wanted_rooms: [13] },
-      Wishes { tastes: Amounts { fruit: 3, water: 1, shade: 2 }, wanted_rooms: [14] },
-      Wishes { tastes: Amounts { fruit: 1, water: 2, shade: 3 }, wanted_rooms: [13] },
+      Wishes {
+        tastes: Amounts { fruit: 1, water: 3, shade: 2 },
+        wanted_rooms: [12, 13],
+        favorite: :mirror,
+      },
+      Wishes {
+        tastes: Amounts { fruit: 3, water: 2, shade: 1 },
+        wanted_rooms: [14],
+        favorite: :bell,
+      },
+      Wishes {
+        tastes: Amounts { fruit: 2, water: 1, shade: 3 },
+        wanted_rooms: [13],
+        favorite: :comb,
+      },
+      Wishes {
+        tastes: Amounts { fruit: 3, water: 1, shade: 2 },
+        wanted_rooms: [14],
+        favorite: :drum,
+      },
+      Wishes {
+        tastes: Amounts { fruit: 1, water: 2, shade: 3 },
+        wanted_rooms: [13],
+        favorite: :ribbon,
+      },
     ],
   }
 }

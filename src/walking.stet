@@ -3,9 +3,9 @@ part of game
 
 pub type Obstacle = wall | shut_door | too_dark
 
-// Monkeys pester her for an extra hour in their own rooms.
+// Monkeys pester her for an extra hour in their own rooms, unless they owe her something.
 pub fn Game.hours_to_enter(self, room: Room) -> Int {
-  if @palace.rooms[room].holder is none { 1 } else { 2 }
+  if @palace.rooms[room].holder is some(family) and @goodwill(family) <= 0 { 2 } else { 1 }
 }
 
 // Steps into the next room, or fails with an Obstacle.
@@ -19,6 +19,7 @@ pub fn Game.walk(edit self, direction: Direction) {
   }
 
   claim if fails { identical(self, old self) }
+  claim @palace == old @palace
 
   next = grid.neighbor(@position, direction) else fail Obstacle.wall
   match @palace.between(@position, next) {
@@ -44,6 +45,7 @@ fn Game.look_around(edit self) {
   }
 
   if @host_of(@position) is some(family) { @meet(family) }
+  if @loose_gifts[@position].take() is some(gift) { @satchel[Int(gift)] += 1 }
 }
 
 fn Game.meet(edit self, family: Family) {
