@@ -1,17 +1,21 @@
 // One expedition into the palace: where the mapmaker is, what she knows, and how she stands with
 // each family. The parts have what she can do.
-part bargaining, walking
+part bargaining, council, walking
 
 import ./family { Family, Gift, Wishes, family_count, gift_kinds }
+import ./forage
 import ./grid { Direction, Room, courtyard, room_count, throne_room }
-import ./palace { Palace, houses_every_family }
+import ./palace { Motion, Palace, houses_every_family, is_enacted }
 import ./route { is_connected }
+import ./seats { Defection, Seats }
+import ./vote { Ballot, Vote }
 
 pub const daylight_hours = 10
 
 // The palace as the mapmaker finds it.
 pub data Setup {
   palace: Palace,
+  seats: Seats,
   wishes: [Wishes; family_count],
   loose_gifts: [Gift?; room_count] = [none; room_count],
 }
@@ -28,6 +32,7 @@ pub data Relation {
 
 pub type Game {
   pub readonly palace: Palace,
+  pub readonly seats: Seats,
   pub readonly wishes: [Wishes; family_count],
   pub readonly relations: [Relation; family_count] = [Relation {}; family_count],
   pub readonly map: [Mapping; room_count] = [:unknown; room_count],
@@ -46,7 +51,13 @@ pub fn Game.new(setup: Setup) -> Game {
   require Family.all.all(family => setup.palace.houses(family))
 
   proof route.route_connects(setup.palace, [courtyard], courtyard, courtyard)
-  var game = Game { palace: setup.palace, wishes: setup.wishes, loose_gifts: setup.loose_gifts }
+  var game = Game {
+    palace: setup.palace,
+    seats: setup.seats,
+    wishes: setup.wishes,
+    loose_gifts: setup.loose_gifts,
+  }
+
   game.look_around()
   game
 }

@@ -14,6 +14,7 @@ import ./family { Amounts, Gift, Wishes }
 import ./game { Setup }
 import ./grid
 import ./palace { Chamber, Palace }
+import ./seats { Seats }
 
 pub fn sample_palace() -> Palace {
   var built = Palace {}
@@ -54,6 +55,7 @@ pub fn sample_setup() -> Setup {
   loose_gifts[17] = :comb
   Setup {
     palace: sample_palace(),
+    seats: Seats.new([7, 6, 5, 4, 3]),
     loose_gifts,
     wishes: [
       Wishes {

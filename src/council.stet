@@ -1,0 +1,98 @@
+// The council at dusk, and the dawn that follows it.
+part of game
+
+// Why the Speaker won't hear a motion, even though the palace could be changed that way.
+pub type Ruling = not_on_her_map | shuts_her_away
+
+// The record of one council.
+pub data Minutes { night: Int, vote: Vote, defection: Defection? = none }
+
+pub fn Game.knows_barrier(self, a: Room, b: Room) -> Bool {
+  @map[a] is :visited or @map[b] is :visited
+}
+
+fn Game.has_mapped(self, motion: Motion) -> Bool {
+  match motion {
+    :open(a, b) | :shut(a, b) => @knows_barrier(a, b)
+    :grant(room, _) => @map[room] is not :unknown
+  }
+}
+
+// Returns the palace as the motion would leave it, or fails if it's out of order.
+fn Game.admit(self, motion: Motion) -> Palace {
+  claim if succeeds {
+    is_enacted(motion, @palace, result)
+      and houses_every_family(result)
+      and is_connected(result, @position, courtyard)
+  }
+
+  if not @has_mapped(motion) { fail Ruling.not_on_her_map }
+  changed = @palace.after(motion)
+  _way_back = route.find(changed, @position, courtyard) else fail Ruling.shuts_her_away
+  proof route.route_connects(changed, _way_back, @position, courtyard)
+  changed
+}
+
+fn Game.ballot(self, family: Family, changed: Palace) -> Ballot {
+  Ballot {
+    family,
+    adults: @seats.of(family),
+    tastes: @wishes_of(family).tastes,
+    before: forage.harvest(@palace, family),
+    after: forage.harvest(changed, family),
+    favors: @relation(family).favors,
+    pledge: @pledge_of(family).favors(),
+  }
+}
+
+// Returns how the families would vote now, or fails with an Objection or a Ruling.
+pub fn Game.forecast(self, motion: Motion) -> Vote {
+  claim if succeeds {
+    result.motion == motion and result.ballots.size == family_count and every family: Family {
+      result.ballots[Int(family)].family == family
+        and result.ballots[Int(family)].adults == @seats.of(family)
+    }
+  }
+
+  changed = @admit(motion)
+  Vote { motion, ballots: Family.all.map(family => @ballot(family, changed)) }
+}
+
+// Puts a motion to the vote and ends the day, or fails as `forecast` does.
+pub fn Game.propose(edit self, motion: Motion) -> Minutes {
+  claim if fails { identical(self, old self) }
+  claim if succeeds { @day == old @day + 1 and @position == old @position }
+  claim if succeeds and result.vote.is_carried() { is_enacted(motion, old @palace, @palace) }
+  claim if succeeds and not result.vote.is_carried() {
+    @palace == old @palace and @seats == old @seats and every family: Family {
+      @relation(family).favors == (old self).relation(family).favors
+    }
+  }
+
+  var minutes = Minutes { night: @day, vote: @forecast(motion) }
+  if minutes.vote.is_carried() {
+    @palace = @admit(motion)
+    minutes.defection = @seats.follow_fortune(minutes.vote)
+    for ballot in minutes.vote.ballots {
+      if ballot.relies_on_favors() { @relations[Int(ballot.family)].favors = 0 }
+    }
+  }
+
+  @sleep()
+  minutes
+}
+
+// Ends the day. A peddler leaves a gift in the courtyard if there's none there, so she can never
+// run out of things to bargain with.
+pub fn Game.sleep(edit self) {
+  claim @palace == old @palace and @seats == old @seats and @position == old @position
+  claim @day == old @day + 1
+  claim every family: Family {
+    @relation(family).favors == (old self).relation(family).favors
+  }
+
+  @day += 1
+  @hours = daylight_hours
+  if @loose_gifts[courtyard] is none { @loose_gifts[courtyard] = Gift.all[@day % gift_kinds] }
+  @look_around()
+}
