@@ -24,6 +24,14 @@ pub fn Amounts.get(self, resource: Resource) -> Int {
   }
 }
 
+pub fn Amounts.set(edit self, resource: Resource, amount: Int) {
+  match resource {
+    :fruit => @fruit = amount
+    :water => @water = amount
+    :shade => @shade = amount
+  }
+}
+
 pub const gift_kinds = 5
 
 pub type Gift = mirror | bell | comb | drum | ribbon

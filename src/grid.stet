@@ -46,6 +46,12 @@ pub fn neighbors(room: Room) -> List<Room> {
   found
 }
 
+// Every two rooms that are side by side, once each.
+pub fn adjoining_pairs() -> List<(Room, Room)> {
+  all_rooms().flat_map(a => neighbors(a).filter(b => a < b).map(b => (a, b)))
+}
+
+expect adjoining_pairs().size == 31
 expect neighbors(0) == [1, 5] and neighbors(6) == [1, 7, 11, 5]
 expect neighbor(6, :north) == 1 and neighbor(6, :east) == 7
 expect neighbor(4, :east) is none and neighbor(5, :west) is none

@@ -1,12 +1,14 @@
 // The palace's rooms and doors, and the motions that can change them.
 import ./family { Amounts, Family }
 import ./grid { Room, courtyard, room_count, throne_room }
+import ./place { Place }
 
 // What stands between two rooms.
 pub type Barrier = wall | shut_door | open_door
 
 // Each barrier is stored once, by the room to its west or north, so its two sides can't disagree.
 pub data Chamber {
+  place: Place = :gallery,
   yield: Amounts = Amounts {},
   holder: Family? = none,
   east: Barrier = :wall,

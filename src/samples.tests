@@ -18,13 +18,15 @@ import ./seats { Seats }
 
 pub fn sample_palace() -> Palace {
   var built = Palace {}
-  built.rooms[11] = Chamber { holder: :langurs, yield: Amounts { fruit: 6 } }
-  built.rooms[17] = Chamber { holder: :macaques, yield: Amounts { water: 6 } }
-  built.rooms[15] = Chamber { holder: :howlers, yield: Amounts { shade: 7 } }
-  built.rooms[12] = Chamber { holder: :tamarins, yield: Amounts { water: 8 } }
-  built.rooms[13] = Chamber { holder: :tamarins, yield: Amounts { shade: 6 } }
-  built.rooms[14] = Chamber { holder: :capuchins, yield: Amounts { fruit: 4 } }
-  built.rooms[9] = Chamber { holder: :capuchins }
+  built.rooms[11] = Chamber { place: :orchard, holder: :langurs, yield: Amounts { fruit: 6 } }
+  built.rooms[17] = Chamber { place: :baths, holder: :macaques, yield: Amounts { water: 6 } }
+  built.rooms[15] = Chamber { place: :library, holder: :howlers, yield: Amounts { shade: 7 } }
+  built.rooms[12] = Chamber { place: :cistern, holder: :tamarins, yield: Amounts { water: 8 } }
+  built.rooms[13] = Chamber { place: :armory, holder: :tamarins, yield: Amounts { shade: 6 } }
+  built.rooms[14] = Chamber { place: :pantry, holder: :capuchins, yield: Amounts { fruit: 4 } }
+  built.rooms[9] = Chamber { place: :aviary, holder: :capuchins }
+  built.rooms[16].place = :courtyard
+  built.rooms[4].place = :throne_room
   built.set_between(15, 16, :open_door)
   built.set_between(16, 17, :open_door)
   built.set_between(11, 16, :open_door)
