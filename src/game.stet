@@ -63,6 +63,7 @@ pub fn Game.new(setup: Setup) -> Game {
 }
 
 pub fn Game.is_won(self) -> Bool { @position == throne_room }
+pub fn Game.nights(self) -> Int { @day - 1 }
 
 pub fn Game.relation(self, family: Family) -> Relation { @relations[Int(family)] }
 

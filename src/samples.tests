@@ -10,10 +10,10 @@
 //     15H = 16  = 17M   18    19
 //        courtyard
 import random
-import ./family { Amounts, Gift, Wishes }
-import ./game { Setup }
+import ./family { Amounts, Family, Gift, Wishes }
+import ./game { Game, Setup }
 import ./grid
-import ./palace { Chamber, Palace }
+import ./palace { Chamber, Motion, Palace }
 import ./seats { Seats }
 
 pub fn sample_palace() -> Palace {
@@ -86,5 +86,30 @@ pub fn sample_setup() -> Setup {
         favorite: :ribbon,
       },
     ],
+  }
+}
+
+// Spends a day at random. Many of the attempts are refused, as a player's would be.
+pub fn wander(edit game: Game, edit rng: random.Rng) {
+  for _ in 0..12 {
+    game.walk(grid.Direction.all[rng.below(4)]) catch _ {}
+    if rng.chance(0.5) {
+      _ = game.give(Gift.all[rng.below(Gift.all.size)]) catch _ {}
+    }
+
+    if rng.chance(0.02) {
+      _ = game.collect_pledge() catch _ {}
+    }
+  }
+}
+
+// Returns a motion that may or may not be in order.
+pub fn any_motion(edit rng: random.Rng) -> Motion {
+  pairs = grid.adjoining_pairs()
+  (a, b) = pairs[rng.below(pairs.size)]
+  match rng.below(3) {
+    0 => :open(a, b)
+    1 => :shut(a, b)
+    else => :grant(if rng.chance(0.5) { a } else { b }, Family.all[rng.below(Family.all.size)])
   }
 }

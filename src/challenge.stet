@@ -1,0 +1,28 @@
+// Chooses a palace that's worth playing.
+import random
+import ./game { Game }
+import ./rival
+import ./ruins
+
+// Five nights is the fewest possible. If the Surveyor comes close to that, the families hardly need
+// persuading, and if he takes very long, the game is mostly waiting for gifts.
+const shortest_record = 10
+const longest_record = 14
+
+// `record` is the number of nights that the Royal Surveyor took in this palace.
+pub data Challenge { number: u32, start: Game, record: Int }
+
+pub fn Challenge.new(number: u32) -> Challenge {
+  var rng = random.new(number)
+  loop {
+    start = Game.new(ruins.generate(edit rng))
+    record = rival.finish(start).nights()
+    if shortest_record <= record <= longest_record { return Challenge { number, start, record } }
+  }
+}
+
+test "a number always gives the same palace, with a fair record" (number: u32) {
+  challenge = Challenge.new(number)
+  expect challenge == Challenge.new(number)
+  expect challenge.start.nights() == 0 and 10 <= challenge.record <= 14
+}
