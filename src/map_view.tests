@@ -1,0 +1,34 @@
+import ./samples
+
+fn drawn(highlighted: Family?) -> Text {
+  var game = Game.new(samples.sample_setup()), page = ink.blank_page()
+  game.walk(:north)
+  draw(edit page, game, highlighted)
+  page.text().trim()
+}
+
+test "the map shows what she has seen, and nothing more" {
+  expect drawn(none) == """
+    ┌┄┄┄┄┄┄┄┄┄┬┄┄┄┄┄┄┄┄┄┬┄┄┄┄┄┄┄┄┄┬┄┄┄┄┄┄┄┄┄┬┄┄┄┄┄┄┄┄┄┐
+    ┆         ┆         ┆         ┆         ┆ Throne  ┆
+    ┆    ?    ┆    ?    ┆    ?    ┆    ?    ┆    ?    ┆
+    ┆         ┆         ┆         ┆         ┆         ┆
+    ├┄┄┄┄┄┄┄┄┄┼┄┄┄┄┄┄┄┄┄┼┄┄┄┄┄┄┄┄┄┼┄┄┄┄┄┄┄┄┄┼┄┄┄┄┄┄┄┄┄┤
+    ┆         ┆         ┆         ┆         ┆         ┆
+    ┆    ?    ┆    ?    ┆    ?    ┆    ?    ┆    ?    ┆
+    ┆         ┆         ┆         ┆         ┆         ┆
+    ├┄┄┄┄┄┄┄┄┄┼─────────┼┄┄┄┄┄┄┄┄┄┼┄┄┄┄┄┄┄┄┄┼┄┄┄┄┄┄┄┄┄┤
+    ┆         │ Orchard │ Cistern ┆ Armory  ┆         ┆
+    ┆    ?    │   ♣6    ▒   ≈8    ┆   ▲6    ┆    ?    ┆
+    ┆         │L  YOU   │T @o.o@  ┆T @o.o@  ┆         ┆
+    ├┄┄┄┄┄┄┄┄┄┼───   ───┼┄┄┄┄┄┄┄┄┄┼┄┄┄┄┄┄┄┄┄┼┄┄┄┄┄┄┄┄┄┤
+    ┆ Library │Courtyard│  Baths  ┆         ┆         ┆
+    ┆   ▲7                  ≈6    ┆    ?    ┆    ?    ┆
+    ┆H @o.o@  │L @o.o@  │M @o.o@ ♦┆         ┆         ┆
+    └┄┄┄┄┄┄┄┄┄┴─────────┴┄┄┄┄┄┄┄┄┄┴┄┄┄┄┄┄┄┄┄┴┄┄┄┄┄┄┄┄┄┘
+    """
+}
+
+test "a highlighted family's wanted rooms have hearts" {
+  expect drawn(:langurs).contains("│T @o.o@♥ ┆T @o.o@♥ ┆") and drawn(:langurs).count("♥") == 2
+}
