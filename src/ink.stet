@@ -55,3 +55,31 @@ pub fn blank_page() -> Frame {
   clear(edit page)
   page
 }
+
+pub fn signed(number: Int) -> Text {
+  if number > 0 { "+{number}" } else { "{number}" }
+}
+
+pub fn of_sign(number: Int) -> Style {
+  if number > 0 { good } else if number < 0 { bad } else { soft }
+}
+
+// Writes wrapped text across the page, with each family's name in its color.
+pub fn put_prose(edit page: Frame, top: Int, text: Str, style: Style = plain) {
+  var runs = List<Run>()
+  for word in text.split(' ') {
+    named = Family.all.first_where(family => word.starts_with(family.title))
+    runs.push(Run { text: "{word} ", style: named.map(family => of_family(family)) else style })
+  }
+
+  for index, row in tui.wrap(runs, page_columns - 2) { page.put_row(1, top + index, row) }
+}
+
+// Lists keys and what they do, on the page's last row.
+pub fn put_keys(edit page: Frame, keys: [(Str, Str)]) {
+  page.put(0, page_rows - 1, " ", plain)
+  for (key, action) in keys {
+    page.append(key, gold)
+    page.append(" {action}  ", soft)
+  }
+}

@@ -14,6 +14,10 @@ const room_height = 4
 // The map starts below the page's heading.
 const top = 1
 
+// The first free column to the right of the map, and the first free row under it.
+pub const beside = grid.columns * room_width + 2
+pub const below = top + grid.rows * room_height + 1
+
 // If a family is highlighted, the rooms that it can't reach fade, and those it wants get a heart.
 pub fn draw(edit page: Frame, game: Game, highlighted: Family?) {
   draw_outline(edit page, game)
@@ -22,6 +26,12 @@ pub fn draw(edit page: Frame, game: Game, highlighted: Family?) {
   }
 
   for room in grid.all_rooms() { draw_room(edit page, game, room, highlighted) }
+}
+
+pub fn draw_legend(edit page: Frame) {
+  for index, resource in Resource.all {
+    page.put(beside + 9 * index, 0, "{ink.symbol(resource)} {resource}", ink.of_resource(resource))
+  }
 }
 
 // The room's north-west corner.

@@ -1,0 +1,88 @@
+// The screen by day: the map, her notebook and her satchel.
+import extra/tui { Frame }
+import ./app { App }
+import ./family { Family, Gift, Resource }
+import ./game { Game, daylight_hours }
+import ./ink
+import ./map_view
+import ./story
+
+pub fn draw(edit page: Frame, app: App) {
+  game = app.game
+  page.put(1, 0, "Day {game.day}  ", ink.bold(ink.plain))
+  page.append("●".repeat(game.hours), ink.gold)
+  page.append("○".repeat(daylight_hours - game.hours), ink.faint)
+  page.append(" {game.hours.with_noun("hour", "hours")} until dusk", ink.soft)
+
+  map_view.draw(edit page, game, app.highlighted)
+  map_view.draw_legend(edit page)
+  for index, family in Family.all {
+    draw_notes(edit page, 1 + 3 * index, game, family, app.highlighted == some(family))
+  }
+
+  draw_promise(edit page, game)
+  page.put(map_view.beside, 17, "Record to beat: {app.challenge.record} nights", ink.soft)
+  draw_satchel(edit page, game)
+  message = if app.highlighted is some(family) { story.range(game, family) } else { app.message }
+  ink.put_prose(edit page, map_view.below + 1, message)
+  ink.put_keys(edit page, [
+    ("←↑↓→", "walk"),
+    ("1-5", "give"),
+    ("p", "pledge"),
+    ("f", "foraging"),
+    ("q", "quit"),
+  ])
+}
+
+fn draw_notes(edit page: Frame, top: Int, game: Game, family: Family, is_highlighted: Bool) {
+  left = map_view.beside
+  style = ink.of_family(family)
+  page.put(
+    left,
+    top,
+    family.title,
+    if is_highlighted { ink.inverted(style) } else { ink.bold(style) },
+  )
+  page.put(left + 10, top, game.seats.of(family).with_noun("vote", "votes"), style)
+  if not game.relation(family).is_met {
+    return page.put(left + 1, top + 1, "not met yet", ink.faint)
+  }
+
+  pledge = game.pledge_of(family).favors()
+  if game.relation(family).favors > 0 or pledge != 0 {
+    page.append(" owe {game.relation(family).favors}", ink.plain)
+    if pledge != 0 { page.append(ink.signed(pledge), ink.of_sign(pledge)) }
+  }
+
+  wishes = game.wishes_of(family)
+  page.put(left, top + 1, " ", ink.plain)
+  for resource in Resource.all {
+    page.append("{ink.symbol(resource)}×{wishes.tastes.get(resource)} ", ink.of_resource(resource))
+  }
+
+  page.append(" ♦ {wishes.favorite}", ink.soft)
+  wanted = wishes.wanted_rooms.map(room => game.palace.rooms[room].place.title)
+  page.put(left + 1, top + 2, "♥ {wanted.join(", ")}", ink.soft)
+}
+
+fn draw_promise(edit page: Frame, game: Game) {
+  for family in Family.all {
+    if game.pledge_of(family) is :promised(last_night) {
+      page.put(
+        map_view.beside,
+        16,
+        "♥ {family.title} by night {last_night}!",
+        ink.bold(ink.of_family(family)),
+      )
+    }
+  }
+}
+
+fn draw_satchel(edit page: Frame, game: Game) {
+  page.put(1, map_view.below, "Satchel", ink.soft)
+  for index, gift in Gift.all {
+    count = game.satchel[index]
+    page.append("  {index + 1} {gift}", if count > 0 { ink.gold } else { ink.faint })
+    if count > 0 { page.append(" ×{count}", ink.plain) }
+  }
+}
