@@ -1,0 +1,78 @@
+// What the game tells the player at the council.
+import ./family { Family, Resource }
+import ./game { Game, Minutes, Ruling, pledge_favors }
+import ./palace { Motion, Objection }
+import ./story { listed, room_name }
+import ./vote { Ballot }
+
+pub fn wording(game: Game, motion: Motion) -> Text {
+  match motion {
+    :open(a, b) => "Open the door between {room_name(game, a)} and {room_name(game, b)}."
+    :shut(a, b) => "Shut the door between {room_name(game, a)} and {room_name(game, b)}."
+    :grant(room, family) => "Give {room_name(game, room)} to the {family.title}."
+  }
+}
+
+pub table objection_text(objection: Objection) -> Str {
+  :no_such_door    => "there's no door there."
+  :changes_nothing => "that's how things already are."
+  :common_ground   => "that room belongs to all monkeys alike."
+  :last_room       => "no family may be left without a room."
+}
+
+pub table ruling_text(ruling: Ruling) -> Str {
+  :not_on_her_map => "you can only speak of what's on your map."
+  :shuts_her_away => "it would shut your camp away from the Courtyard."
+}
+
+// Says in a sentence what decided a family's vote.
+pub fn reason(ballot: Ballot) -> Text {
+  worst_first = Resource.all.sorted_by(resource => ballot.gain_in(resource))
+  (worst, best) = (worst_first[0], worst_first[worst_first.size - 1])
+  gain = ballot.gain()
+  match ballot.stance() {
+    :aye if gain > 0 => "\"More {best} for us? We'd have proposed it ourselves.\""
+    :aye if gain == 0 => "\"It's all one to us, and we do owe you.\""
+    :aye => "\"It costs us {worst}, but we owe you more than that.\""
+    :nay if gain >= 0 => "\"You promised us a room. We remember.\""
+    :nay if ballot.total() > gain => "\"We owe you something, but not that much {worst}.\""
+    :nay => "\"Hands off our {worst}!\""
+    :abstain if gain == 0 => "\"It's all one to us. Wake us when it's over.\""
+    :abstain => "\"With the favors counted, it comes out exactly even.\""
+  }
+}
+
+// A sentence for each thing that a vote did, besides the motion itself.
+pub fn aftermath(minutes: Minutes) -> List<Text> {
+  if not minutes.vote.is_carried() {
+    return ["The palace stays as it was, and no favors are spent."]
+  }
+
+  var lines = List<Text>()
+  repaid = minutes.vote.ballots.filter(ballot => ballot.relies_on_favors())
+  if not repaid.is_empty() {
+    names = listed(repaid.map(ballot => "{ballot.family.title}"), "and")
+    lines.push("The {names} have now repaid your gifts.")
+  }
+
+  if minutes.defection is some(moved) {
+    lines.push(
+      "An adult leaves the {moved.from.title} for the {moved.to.title}, and takes a vote along."
+    )
+  }
+
+  lines
+}
+
+// A sentence for each promise that was kept or broken overnight.
+pub fn promise_news(before: Game, after: Game) -> List<Text> {
+  Family.all.filter(family => after.pledge_of(family) != before.pledge_of(family)).map(family => {
+    match after.pledge_of(family) {
+      :kept => "You've kept your word to the {family.title}, so their pledge stands."
+      :broken =>
+        "You've broken your word to the {family.title}, who now count {pledge_favors} against you."
+      :promised(night) => "The {family.title} are waiting for a room again, by night {night}."
+      :unasked => panic("a promise is never forgotten")
+    }
+  })
+}

@@ -1,0 +1,93 @@
+// Draws votes: the row of seats, and the page that explains a result.
+import extra/tui { Frame, Style }
+import ./debate
+import ./family { Resource }
+import ./game { Game, Minutes }
+import ./ink
+import ./vote { Ballot, Stance, Vote }
+
+// How a family's vote is shown. Before the council, she can't tell how strangers will vote.
+pub table Leaning | word: Str | seat: Str | style: Style {
+  aye             | "AYE"     | "●"       | ink.good
+  unknown         | "?"       | "?"       | ink.soft
+  abstain         | "abstain" | "·"       | ink.soft
+  nay             | "NAY"     | "×"       | ink.bad
+}
+
+pub table leaning_of(stance: Stance) -> Leaning {
+  :aye     => :aye
+  :nay     => :nay
+  :abstain => :abstain
+}
+
+// Draws a seat for each adult, with the ayes first, and a bar after the last one that's needed.
+pub fn draw_seats(edit page: Frame, row: Int, vote: Vote, leaning: fn(Ballot) -> Leaning) {
+  seats = vote.ballots.flat_map(ballot => List.filled(ballot.adults, leaning(ballot)))
+  page.put(0, row, " ", ink.plain)
+  for index, seat in seats.sorted_by(each => Int(each)) {
+    if index == vote.needed() { page.append("│", ink.gold) }
+    page.append(seat.seat, seat.style)
+  }
+
+  page.append(" {vote.needed()} needed:", ink.gold)
+  for kind in Leaning.all {
+    count = seats.count(seat => seat == kind)
+    if count > 0 or kind is :aye { page.append(" {count} {kind}", kind.style) }
+  }
+}
+
+const table_top = 5
+const resource_left = 13
+const resource_width = 15
+const favors_left = 58
+
+pub fn draw_minutes(edit page: Frame, game: Game, minutes: Minutes, news: [Text]) {
+  vote = minutes.vote
+  page.put(1, 0, "Night {minutes.night}  ", ink.bold(ink.plain))
+  if vote.is_carried() {
+    page.append(" CARRIED ", ink.inverted(ink.good))
+  } else {
+    page.append(" DEFEATED ", ink.inverted(ink.bad))
+  }
+
+  ink.put_prose(edit page, 2, debate.wording(game, vote.motion))
+  draw_seats(edit page, 3, vote, ballot => leaning_of(ballot.stance()))
+
+  for index, resource in Resource.all {
+    heading = "{ink.symbol(resource)} {resource}"
+    page.put(resource_left + resource_width * index, table_top, heading, ink.of_resource(resource))
+  }
+
+  page.put(favors_left, table_top, " favors pledge  total", ink.soft)
+  page.put(resource_left, table_top + 1, "before→after × how much they prize it", ink.soft)
+  for index, ballot in vote.ballots { draw_ballot(edit page, table_top + 2 + 2 * index, ballot) }
+
+  ink.put_prose(edit page, table_top + 13, (debate.aftermath(minutes) + news).join("\n"))
+  ink.put_keys(edit page, [("Enter", "sleep until dawn")])
+}
+
+fn draw_ballot(edit page: Frame, row: Int, ballot: Ballot) {
+  page.put(1, row, ballot.family.title, ink.bold(ink.of_family(ballot.family)))
+  for index, resource in Resource.all {
+    gain = ballot.gain_in(resource)
+    before = "{ballot.before.get(resource)}".pad_start(2)
+    after = "{ballot.after.get(resource)}".pad_end(2)
+    change = "{before}→{after} ×{ballot.tastes.get(resource)} "
+    page.put(
+      resource_left + resource_width * index,
+      row,
+      change,
+      if gain == 0 { ink.faint } else { ink.plain },
+    )
+    if gain != 0 { page.append(ink.signed(gain), ink.of_sign(gain)) }
+  }
+
+  for index, number in [ballot.favors, ballot.pledge, ballot.total()] {
+    page.put(favors_left + 7 * index, row, ink.signed(number).pad_start(7), ink.of_sign(number))
+  }
+
+  leaning = leaning_of(ballot.stance())
+  page.put(2, row + 1, "{ballot.adults} {leaning.word}", ink.bold(leaning.style))
+  page.put(resource_left, row + 1, ink.face(ballot.total()), ink.of_family(ballot.family))
+  page.append(" {debate.reason(ballot)}", ink.soft)
+}
