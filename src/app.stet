@@ -1,14 +1,20 @@
 // The state of the interface, and what each key does to it.
 import extra/tui { Key }
 import ./challenge { Challenge }
+import ./debate
+import ./draft { Draft }
 import ./family { Family, Gift }
-import ./game { Game }
+import ./game { Game, Minutes }
 import ./grid { Direction }
+import ./palace { Motion }
 import ./story
+
+pub type Screen = day | council(Draft) | minutes(Minutes, news: List<Text>)
 
 pub data App {
   challenge: Challenge,
   game: Game,
+  screen: Screen = :day,
   message: Text,
   highlighted: Family? = none,
   has_quit: Bool = false,
@@ -35,7 +41,12 @@ fn numbered<T: Copy>(key: Key, items: [T]) -> T? {
 }
 
 pub fn App.press(edit self, key: Key) {
-  if key is :char('q') { @has_quit = true } else { @press_by_day(key) }
+  if key is :char('q') { @has_quit = true }
+  match @screen {
+    :day => @press_by_day(key)
+    :council(drafted) => @press_at_council(key, drafted)
+    :minutes(_, _) => if key is :enter | :escape | :char(' ') { @screen = :day }
+  }
 }
 
 fn App.press_by_day(edit self, key: Key) {
@@ -44,6 +55,38 @@ fn App.press_by_day(edit self, key: Key) {
   if direction_of(key) is some(direction) { @walk(direction) }
   if numbered(key, Gift.all) is some(gift) { @give(gift) }
   if key is :char('p') { @collect_pledge() }
+  if key is :enter { @screen = :council(:room(@game.position, none)) }
+}
+
+fn App.press_at_council(edit self, key: Key, drafted: Draft) {
+  if direction_of(key) is some(direction) { @screen = :council(drafted.moved(@game, direction)) }
+  if numbered(key, Family.all) is some(family) and drafted is :room(room, _) {
+    @screen = :council(:room(room, family))
+  }
+
+  match key {
+    :tab => @screen = :council(drafted.next_door(@game))
+    :enter => if drafted.motion(@game) is some(motion) { @propose(motion) }
+    :char('n') => @adjourn()
+    :escape => @screen = :day
+    else => {}
+  }
+}
+
+fn App.propose(edit self, motion: Motion) {
+  before = copy @game
+
+  // If the motion is out of order, the council's screen already says why.
+  minutes = @game.propose(motion) catch _ { return }
+  @screen = :minutes(minutes, debate.promise_news(before, @game))
+  @message = story.dawn(before, @game, [])
+}
+
+fn App.adjourn(edit self) {
+  before = copy @game
+  @game.sleep()
+  @screen = :day
+  @message = story.dawn(before, @game, debate.promise_news(before, @game))
 }
 
 fn App.walk(edit self, direction: Direction) {

@@ -11,7 +11,7 @@ pub fn Game.knows_barrier(self, a: Room, b: Room) -> Bool {
   @map[a] is :visited or @map[b] is :visited
 }
 
-fn Game.has_mapped(self, motion: Motion) -> Bool {
+pub fn Game.has_mapped(self, motion: Motion) -> Bool {
   match motion {
     :open(a, b) | :shut(a, b) => @knows_barrier(a, b)
     :grant(room, _) => @map[room] is not :unknown

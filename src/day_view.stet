@@ -30,6 +30,7 @@ pub fn draw(edit page: Frame, app: App) {
     ("1-5", "give"),
     ("p", "pledge"),
     ("f", "foraging"),
+    ("Enter", "council"),
     ("q", "quit"),
   ])
 }
@@ -65,7 +66,7 @@ fn draw_notes(edit page: Frame, top: Int, game: Game, family: Family, is_highlig
   page.put(left + 1, top + 2, "♥ {wanted.join(", ")}", ink.soft)
 }
 
-fn draw_promise(edit page: Frame, game: Game) {
+pub fn draw_promise(edit page: Frame, game: Game) {
   for family in Family.all {
     if game.pledge_of(family) is :promised(last_night) {
       page.put(

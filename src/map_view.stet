@@ -18,6 +18,8 @@ const top = 1
 pub const beside = grid.columns * room_width + 2
 pub const below = top + grid.rows * room_height + 1
 
+const pointer = ink.inverted(ink.plain)
+
 // If a family is highlighted, the rooms that it can't reach fade, and those it wants get a heart.
 pub fn draw(edit page: Frame, game: Game, highlighted: Family?) {
   draw_outline(edit page, game)
@@ -126,4 +128,23 @@ fn title_style(room: Room, holder: Family?) -> Style {
 
 fn faded_if(is_faded: Bool, style: Style) -> Style {
   if is_faded { ink.faint } else { style }
+}
+
+pub fn point_at_door(edit page: Frame, a: Room, b: Room) {
+  (x, y, width) = doorway(a, b)
+  if width == 1 {
+    page.put(x, y - 1, "▼", pointer)
+    page.put(x, y + 1, "▲", pointer)
+  } else {
+    page.put(x - 1, y, "►", pointer)
+    page.put(x + width, y, "◄", pointer)
+  }
+}
+
+pub fn point_at_room(edit page: Frame, room: Room) {
+  (x, y) = corner_of(room)
+  page.put(x, y, "╔══", pointer)
+  page.put(x + room_width - 2, y, "══╗", pointer)
+  page.put(x, y + room_height, "╚══", pointer)
+  page.put(x + room_width - 2, y + room_height, "══╝", pointer)
 }

@@ -58,6 +58,11 @@ pub fn arrival(before: Game, after: Game) -> Text {
   "{surroundings(after)}\n{discoveries(before, after).join(" ")}"
 }
 
+pub fn dawn(before: Game, after: Game, news: [Text]) -> Text {
+  "Dawn. Today's Speaker in the Courtyard is one of the {after.speaker().title}.\n"
+    + (news + discoveries(before, after)).join(" ")
+}
+
 pub table blocked(obstacle: Obstacle) -> Str {
   :wall      => "That's a wall. Not even Parliament can open it."
   :shut_door => "That door is shut by order of Parliament. You can move to open it at dusk."

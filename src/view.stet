@@ -2,8 +2,10 @@
 import extra/term_ui as ui
 import extra/tui { Frame }
 import ./app { App }
+import ./council_view
 import ./day_view
 import ./ink { page_columns, page_rows }
+import ./vote_view
 
 pub fn show(edit app: App) {
   ui.intercept_keys(event => {
@@ -31,6 +33,11 @@ fn draw(edit frame: Frame, app: App) {
 
 fn page_of(app: App) -> Frame {
   var page = ink.blank_page()
-  day_view.draw(edit page, app)
+  match app.screen {
+    :day => day_view.draw(edit page, app)
+    :council(drafted) => council_view.draw(edit page, app.game, drafted)
+    :minutes(minutes, news) => vote_view.draw_minutes(edit page, app.game, minutes, news)
+  }
+
   page
 }

@@ -49,3 +49,42 @@ test "a small terminal gets a warning, and a large one has the page in its middl
   expect play(edit app, "", each((79, 24), (80, 23), (30, 1))).contains("enlarge this to 80×24")
   expect play(edit app, "", (100, 30)).lines()[3].starts_with("           Day 1")
 }
+
+test "the pointer stops at the doors that she knows, and Tab finds the shut one" {
+  expect screen_after("\rd").contains("Shut the door between the Courtyard and the Baths.")
+  expect screen_after("\rddw3").contains("Give the Cistern to the Howlers.")
+  expect screen_after("w\r\t").contains("Open the door between the Orchard and the Cistern.")
+  expect screen_after("w\r\t\t\t\t\t") == screen_after("w\r\t")
+}
+
+test "the forecast covers only the families that she has met" {
+  expect screen_after("w\r\t").contains("13 needed: 7 aye 18 unknown")
+  screen = screen_after("daw\r\t")
+  expect screen.contains("7 aye 12 unknown 6 nay") and screen.contains("Macaques   6 NAY by 3")
+}
+
+test "a motion that's out of order can't be proposed, and costs nothing" {
+  var app = sample_app()
+  expect play(edit app, "w\rs\r").contains("it would shut your camp away from the Courtyard")
+  expect app.game.day == 1 and app.game.palace.is_open(11, 16)
+  expect screen_after("w\r2\r").contains("no family may be left without a room")
+}
+
+test "pointing at an unknown room doesn't give away its name" {
+  screen = screen_after("\rddwdd1")
+  expect screen.contains("what's on your map") and not screen.contains("Pantry")
+}
+
+test "a vote is explained, and the next day she can use the door" {
+  var app = sample_app()
+  screen = play(edit app, "dpaa3dw\r\t\r")
+  expect screen.contains("CARRIED") and screen.contains("The Howlers have now repaid your gifts.")
+  expect screen.contains("An adult leaves the Capuchins for the Langurs")
+  expect play(edit app, "\rd").contains("Green steps go down") and app.game.day == 2
+}
+
+test "she can go back to her day, or pass the night without a motion" {
+  expect screen_after("d\r\x1ba") == screen_after("da")
+  expect screen_after("\rn").contains("Day 2")
+  expect screen_after("p\rn\rn\rn").contains("You've broken your word to the Langurs")
+}

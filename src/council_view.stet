@@ -1,0 +1,91 @@
+// The screen at dusk, where she drafts a motion and sees how it would fare.
+import extra/tui { Frame }
+import ./day_view
+import ./debate
+import ./draft { Draft }
+import ./family { Family, Resource }
+import ./game { Game, Ruling }
+import ./ink
+import ./map_view { below, beside }
+import ./palace { Motion, Objection }
+import ./vote { Ballot }
+import ./vote_view { Leaning }
+
+pub fn draw(edit page: Frame, game: Game, drafted: Draft) {
+  page.put(1, 0, "Night {game.day}  ", ink.bold(ink.plain))
+  page.append("Parliament is in session", ink.gold)
+  map_view.draw(edit page, game, none)
+  map_view.draw_legend(edit page)
+  match drafted {
+    :door(a, b) => map_view.point_at_door(edit page, a, b)
+    :room(room, _) => map_view.point_at_room(edit page, room)
+  }
+
+  for family in Family.all {
+    page.put(beside, row_of(family), "{Int(family) + 1} ", ink.gold)
+    page.append(family.title.pad_end(10), ink.bold(ink.of_family(family)))
+    page.append("{game.seats.of(family)}".pad_start(2), ink.of_family(family))
+  }
+
+  day_view.draw_promise(edit page, game)
+  if drafted.motion(game) is some(motion) {
+    draw_forecast(edit page, game, motion)
+  } else {
+    hint = "You may propose one change. Point at a door to open or shut it, or point at a room and "
+      + "press a family's number to give it to them. You'll see a forecast before you commit."
+    ink.put_prose(edit page, below + 1, hint)
+  }
+
+  ink.put_keys(edit page, [
+    ("←↑↓→", "point"),
+    ("Tab", "door"),
+    ("1-5", "family"),
+    ("Enter", "propose"),
+    ("n", "no motion"),
+    ("Esc", "back"),
+  ])
+}
+
+fn row_of(family: Family) -> Int { 1 + 3 * Int(family) }
+
+fn draw_forecast(edit page: Frame, game: Game, motion: Motion) {
+  // The wording would give away the name of a room that she hasn't seen.
+  if game.has_mapped(motion) {
+    ink.put_prose(edit page, below + 1, debate.wording(game, motion))
+  }
+
+  vote = game.forecast(motion) catch e {
+    reason = match e {
+      Objection(objection) => debate.objection_text(objection)
+      Ruling(ruling) => debate.ruling_text(ruling)
+    }
+
+    return ink.put_prose(edit page, below + 3, "Out of order: {reason}", ink.bad)
+  }
+
+  vote_view.draw_seats(edit page, below + 3, vote, ballot => known_leaning(game, ballot))
+  for ballot in vote.ballots { draw_leaning(edit page, ballot, known_leaning(game, ballot)) }
+}
+
+fn known_leaning(game: Game, ballot: Ballot) -> Leaning {
+  if game.relation(ballot.family).is_met { vote_view.leaning_of(ballot.stance()) } else { :unknown }
+}
+
+fn draw_leaning(edit page: Frame, ballot: Ballot, leaning: Leaning) {
+  row = row_of(ballot.family)
+  page.put(beside + 15, row, leaning.word, ink.bold(leaning.style))
+  if leaning is :unknown {
+    return page.put(beside + 2, row + 1, "not met yet", ink.faint)
+  }
+
+  if leaning is not :abstain { page.append(" by {ballot.total().abs()}", leaning.style) }
+
+  page.put(beside, row + 1, " ", ink.plain)
+  for resource in Resource.all.filter(each => ballot.gain_in(each) != 0) {
+    change = " {ink.symbol(resource)}{ink.signed(ballot.gain_in(resource))}"
+    page.append(change, ink.of_resource(resource))
+  }
+
+  favors = ballot.favors + ballot.pledge
+  if favors != 0 { page.append(" owe {favors}", ink.plain) }
+}
