@@ -6,15 +6,20 @@ import ./draft { Draft }
 import ./family { Family, Gift }
 import ./game { Game, Minutes }
 import ./grid { Direction }
+import ./pages { Chapter }
 import ./palace { Motion }
 import ./story
 
-pub type Screen = day | council(Draft) | minutes(Minutes, news: List<Text>)
+pub type Screen = day | council(Draft) | minutes(Minutes, news: List<Text>) | ending
+
+// A page that covers the screen until it's dismissed.
+pub type Cover = title | rules(Chapter) | leaving
 
 pub data App {
   challenge: Challenge,
   game: Game,
   screen: Screen = :day,
+  cover: Cover? = :title,
   message: Text,
   highlighted: Family? = none,
   has_quit: Bool = false,
@@ -41,12 +46,38 @@ fn numbered<T: Copy>(key: Key, items: [T]) -> T? {
 }
 
 pub fn App.press(edit self, key: Key) {
-  if key is :char('q') { @has_quit = true }
+  if key is :char('q') { return @ask_to_leave() }
+  if key is :char('?') {
+    @cover = :rules(:by_day)
+    return
+  }
+
+  if @cover is some(cover) { return @press_on_cover(key, cover) }
   match @screen {
     :day => @press_by_day(key)
     :council(drafted) => @press_at_council(key, drafted)
     :minutes(_, _) => if key is :enter | :escape | :char(' ') { @screen = :day }
+    :ending => @press_at_ending(key)
   }
+}
+
+// Only asks if she has something to lose.
+fn App.ask_to_leave(edit self) {
+  if @game == @challenge.start or @game.is_won() { @has_quit = true } else { @cover = :leaving }
+}
+
+fn App.press_on_cover(edit self, key: Key, cover: Cover) {
+  if cover is :leaving and key is :char('y') { @has_quit = true }
+  if key is :escape or (cover is :leaving and key is :char('n')) { @cover = none }
+  if key is :enter | :char(' ') {
+    @cover = if cover is :rules(:by_day) { :rules(:at_dusk) } else { none }
+  }
+}
+
+fn App.press_at_ending(edit self, key: Key) {
+  // The palace after the last one is the first.
+  if key is :char('n') { self = App.new(Challenge.new(@challenge.number +% 1)) }
+  if key is :char('r') { self = App.new(@challenge) }
 }
 
 fn App.press_by_day(edit self, key: Key) {
@@ -97,6 +128,8 @@ fn App.walk(edit self, direction: Direction) {
   } catch obstacle {
     story.blocked(obstacle)
   }
+
+  if @game.is_won() { @screen = :ending }
 }
 
 fn App.give(edit self, gift: Gift) {

@@ -41,8 +41,9 @@ pub fn draw(edit page: Frame, game: Game, drafted: Draft) {
     ("Tab", "door"),
     ("1-5", "family"),
     ("Enter", "propose"),
-    ("n", "no motion"),
+    ("n", "pass"),
     ("Esc", "back"),
+    ("?", "rules"),
   ])
 }
 

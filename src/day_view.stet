@@ -31,6 +31,7 @@ pub fn draw(edit page: Frame, app: App) {
     ("p", "pledge"),
     ("f", "foraging"),
     ("Enter", "council"),
+    ("?", "rules"),
     ("q", "quit"),
   ])
 }

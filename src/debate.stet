@@ -2,7 +2,7 @@
 import ./family { Family, Resource }
 import ./game { Game, Minutes, Ruling, pledge_favors }
 import ./palace { Motion, Objection }
-import ./story { listed, room_name }
+import ./story { room_name }
 import ./vote { Ballot }
 
 pub fn wording(game: Game, motion: Motion) -> Text {
@@ -51,7 +51,7 @@ pub fn aftermath(minutes: Minutes) -> List<Text> {
   var lines = List<Text>()
   repaid = minutes.vote.ballots.filter(ballot => ballot.relies_on_favors())
   if not repaid.is_empty() {
-    names = listed(repaid.map(ballot => "{ballot.family.title}"), "and")
+    names = story.names(repaid.map(ballot => ballot.family))
     lines.push("The {names} have now repaid your gifts.")
   }
 

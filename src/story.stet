@@ -20,10 +20,12 @@ table thanks(family: Family) -> Str {
 }
 
 // Joins names as in "a, b and c".
-pub fn listed(names: [Text], conjunction: Str) -> Text {
+fn listed(names: [Text], conjunction: Str) -> Text {
   if names.size < 2 { return names.join("") }
   "{names[..names.size - 1].join(", ")} {conjunction} {names[names.size - 1]}"
 }
+
+pub fn names(families: [Family]) -> Text { listed(families.map(family => "{family.title}"), "and") }
 
 pub fn room_name(game: Game, room: Room) -> Text { "the {game.palace.rooms[room].place.title}" }
 

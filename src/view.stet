@@ -5,6 +5,7 @@ import ./app { App }
 import ./council_view
 import ./day_view
 import ./ink { page_columns, page_rows }
+import ./pages
 import ./vote_view
 
 pub fn show(edit app: App) {
@@ -33,10 +34,16 @@ fn draw(edit frame: Frame, app: App) {
 
 fn page_of(app: App) -> Frame {
   var page = ink.blank_page()
-  match app.screen {
-    :day => day_view.draw(edit page, app)
-    :council(drafted) => council_view.draw(edit page, app.game, drafted)
-    :minutes(minutes, news) => vote_view.draw_minutes(edit page, app.game, minutes, news)
+  match app.cover {
+    some(:title) => pages.draw_title(edit page, app.challenge)
+    some(:rules(chapter)) => pages.draw_rules(edit page, chapter)
+    some(:leaving) => pages.draw_leaving(edit page, app.challenge)
+    none => match app.screen {
+      :day => day_view.draw(edit page, app)
+      :council(drafted) => council_view.draw(edit page, app.game, drafted)
+      :minutes(minutes, news) => vote_view.draw_minutes(edit page, app.game, minutes, news)
+      :ending => pages.draw_ending(edit page, app.game, app.challenge)
+    }
   }
 
   page

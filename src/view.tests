@@ -3,7 +3,9 @@ import ./game { Game }
 import ./samples
 
 fn sample_app() -> App {
-  App.new(Challenge { number: 7, start: Game.new(samples.sample_setup()), record: 10 })
+  var app = App.new(Challenge { number: 7, start: Game.new(samples.sample_setup()), record: 10 })
+  app.press(:enter)
+  app
 }
 
 // Types the keys, and returns the text that's then on the screen.
@@ -87,4 +89,29 @@ test "she can go back to her day, or pass the night without a motion" {
   expect screen_after("d\r\x1ba") == screen_after("da")
   expect screen_after("\rn").contains("Day 2")
   expect screen_after("p\rn\rn\rn").contains("You've broken your word to the Langurs")
+}
+
+test "the rules have two pages, and leave her draft as it was" {
+  expect screen_after("?").contains("PLEDGES") and screen_after("?\r").contains("VOTING")
+  expect screen_after("w\r\t?" + each("\r\r", "\x1b")) == screen_after("w\r\t")
+}
+
+test "q asks first once she has begun" {
+  (keys, has_quit) =
+    each(("q", true), ("dq", false), ("dqy", true), ("dqny", false), ("dq\ry", false))
+  var app = sample_app()
+  _ = play(edit app, keys)
+  expect app.has_quit == has_quit
+}
+
+test "walking into the throne room ends the game, and she can play again" {
+  var setup = samples.sample_setup()
+  setup.palace = setup.palace.after(:open(11, 12)).after(:open(4, 9))
+  var app = App.new(Challenge { number: u32.max_value(), start: Game.new(setup), record: 10 })
+  ending = play(edit app, "\rpwddd\rn\rnwwss")
+  expect ending.contains("in 2 nights") and ending.contains("have to lie down")
+  expect ending.contains("The Langurs never got what you promised.")
+
+  (key, title) = each(("r", "This is palace 4294967295."), ("n", "This is palace 0."))
+  expect play(edit app, key).contains(title) and app.game.day == 1
 }
