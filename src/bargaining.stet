@@ -59,6 +59,9 @@ pub fn Game.give(edit self, gift: Gift) -> Family {
   family
 }
 
+// The last night on which she could keep a promise that she made today.
+pub fn Game.promise_deadline(self) -> Int { @day + nights_to_keep_promise - 1 }
+
 // Nobody takes her word while another family is still waiting on it.
 pub fn Game.pledge_rebuff(self, family: Family) -> Rebuff? {
   if @pledge_of(family) is not :unasked { return :already_pledged }
@@ -76,6 +79,6 @@ pub fn Game.collect_pledge(edit self) -> Family {
 
   family = @host_of(@position) else fail Rebuff.nobody_here
   if @pledge_rebuff(family) is some(rebuff) { fail rebuff }
-  @relations[Int(family)].promised_by = @day + nights_to_keep_promise - 1
+  @relations[Int(family)].promised_by = @promise_deadline()
   family
 }

@@ -25,6 +25,9 @@ pub fn draw(edit page: Frame, game: Game, drafted: Draft) {
     page.put(beside, row_of(family), "{Int(family) + 1} ", ink.gold)
     page.append(family.title.pad_end(10), ink.bold(ink.of_family(family)))
     page.append("{game.seats.of(family)}".pad_start(2), ink.of_family(family))
+    if game.relation(family).is_met {
+      page.put(beside + 2, row_of(family) + 2, day_view.wanted_rooms(game, family), ink.soft)
+    }
   }
 
   day_view.draw_promise(edit page, game)

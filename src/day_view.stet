@@ -7,6 +7,9 @@ import ./ink
 import ./map_view
 import ./story
 
+// The rows between her satchel and the list of keys.
+pub const message_rows = ink.page_rows - map_view.below - 2
+
 pub fn draw(edit page: Frame, app: App) {
   game = app.game
   page.put(1, 0, "Day {game.day}  ", ink.bold(ink.plain))
@@ -25,6 +28,10 @@ pub fn draw(edit page: Frame, app: App) {
   draw_satchel(edit page, game)
   message = if app.highlighted is some(family) { story.range(game, family) } else { app.message }
   ink.put_prose(edit page, map_view.below + 1, message)
+  if ink.prose_rows(message) < message_rows and story.hint(game) is some(hint) {
+    ink.put_prose(edit page, map_view.below + message_rows, hint, ink.soft)
+  }
+
   ink.put_keys(edit page, [
     ("←↑↓→", "walk"),
     ("1-5", "give"),
@@ -63,8 +70,12 @@ fn draw_notes(edit page: Frame, top: Int, game: Game, family: Family, is_highlig
   }
 
   page.append(" ♦ {wishes.favorite}", ink.soft)
-  wanted = wishes.wanted_rooms.map(room => game.palace.rooms[room].place.title)
-  page.put(left + 1, top + 2, "♥ {wanted.join(", ")}", ink.soft)
+  page.put(left + 1, top + 2, wanted_rooms(game, family), ink.soft)
+}
+
+pub fn wanted_rooms(game: Game, family: Family) -> Text {
+  titles = game.wishes_of(family).wanted_rooms.map(room => game.palace.rooms[room].place.title)
+  "♥ {titles.join(", ")}"
 }
 
 pub fn draw_promise(edit page: Frame, game: Game) {

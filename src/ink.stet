@@ -64,15 +64,21 @@ pub fn of_sign(number: Int) -> Style {
   if number > 0 { good } else if number < 0 { bad } else { soft }
 }
 
-// Writes wrapped text across the page, with each family's name in its color.
-pub fn put_prose(edit page: Frame, top: Int, text: Str, style: Style = plain) {
+// Wraps text to the page's width, with each family's name in its color.
+fn wrapped(text: Str, style: Style) -> List<List<Run>> {
   var runs = List<Run>()
   for word in text.split(' ') {
     named = Family.all.first_where(family => word.starts_with(family.title))
     runs.push(Run { text: "{word} ", style: named.map(family => of_family(family)) else style })
   }
 
-  for index, row in tui.wrap(runs, page_columns - 2) { page.put_row(1, top + index, row) }
+  tui.wrap(runs, page_columns - 2)
+}
+
+pub fn prose_rows(text: Str) -> Int { wrapped(text, plain).size }
+
+pub fn put_prose(edit page: Frame, top: Int, text: Str, style: Style = plain) {
+  for index, row in wrapped(text, style) { page.put_row(1, top + index, row) }
 }
 
 // Lists keys and what they do, on the page's last row.

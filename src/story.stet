@@ -61,8 +61,8 @@ pub fn arrival(before: Game, after: Game) -> Text {
 }
 
 pub fn dawn(before: Game, after: Game, news: [Text]) -> Text {
-  "Dawn. Today's Speaker in the Courtyard is one of the {after.speaker().title}.\n"
-    + (news + discoveries(before, after)).join(" ")
+  speaker = "Dawn. Today's Speaker is one of the {after.speaker().title}."
+  (news + [speaker] + discoveries(before, after)).join(" ")
 }
 
 pub table blocked(obstacle: Obstacle) -> Str {
@@ -98,4 +98,24 @@ pub fn rebuffed(rebuff: Rebuff) -> Text {
 pub fn range(game: Game, family: Family) -> Text {
   "The {family.title} forage in the bright rooms, which are up to two open doors from their own. "
     + "They want {wanted_rooms(game, family)} (♥)."
+}
+
+// Suggests something that she could do now.
+pub fn hint(game: Game) -> Text? {
+  if game.host_of(game.position) is some(host) {
+    favorite = game.wishes_of(host).favorite
+    if game.satchel[Int(favorite)] > 0 {
+      return "The {host.title} can't take their eyes off your {favorite}. Press {Int(favorite) + 1} to give it."
+    }
+
+    if game.pledge_rebuff(host) is none {
+      if game.holds_wanted_room(host) {
+        return "The {host.title} have a ♥ room. Press p to collect their pledge."
+      }
+
+      return "Press p for {pledge_favors} favors on every vote, if you'll win them a ♥ room by night {game.promise_deadline()}."
+    }
+  }
+
+  if game.hours == 0 { "The sun is down. Press Enter for the council." } else { none }
 }

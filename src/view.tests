@@ -115,3 +115,14 @@ test "walking into the throne room ends the game, and she can play again" {
   (key, title) = each(("r", "This is palace 4294967295."), ("n", "This is palace 0."))
   expect play(edit app, key).contains(title) and app.game.day == 1
 }
+
+test "a hint says what she could do here" {
+  expect screen_after("").contains("off your mirror. Press 1 to give it.")
+  expect screen_after("d").contains("if you'll win them a ♥ room by night 3.")
+  expect not screen_after("pd").contains("Press p")
+}
+
+test "the council's screen reminds her what the families want" {
+  screen = screen_after("p\r")
+  expect screen.contains("♥ Cistern, Armory") and screen.contains("♥ Langurs by night 3!")
+}
