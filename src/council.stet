@@ -21,7 +21,8 @@ pub fn Game.has_mapped(self, motion: Motion) -> Bool {
 // Returns the palace as the motion would leave it, or fails if it's out of order.
 fn Game.admit(self, motion: Motion) -> Palace {
   claim if succeeds {
-    is_enacted(motion, @palace, result)
+    result == @palace.after(motion)
+      and is_enacted(motion, @palace, result)
       and houses_every_family(result)
       and is_connected(result, @position, courtyard)
   }
@@ -54,6 +55,17 @@ pub fn Game.forecast(self, motion: Motion) -> Vote {
     }
   }
 
+  // Each family compares its own harvest now with what the motion would leave it.
+  claim if succeeds {
+    every ballot in result.ballots {
+      ballot.before == forage.harvest(@palace, ballot.family)
+        and ballot.after == forage.harvest(@palace.after(motion), ballot.family)
+        and ballot.tastes == @wishes[Int(ballot.family)].tastes
+        and ballot.favors == @relations[Int(ballot.family)].favors
+        and ballot.pledge == @pledge_of(ballot.family).favors()
+    }
+  }
+
   changed = @admit(motion)
   Vote { motion, ballots: Family.all.map(family => @ballot(family, changed)) }
 }
@@ -62,6 +74,7 @@ pub fn Game.forecast(self, motion: Motion) -> Vote {
 pub fn Game.propose(edit self, motion: Motion) -> Minutes {
   claim if fails { identical(self, old self) }
   claim if succeeds { @day == old @day + 1 and @position == old @position }
+  claim if succeeds { result.vote == (old self).forecast(motion) }
   claim if succeeds and result.vote.is_carried() { is_enacted(motion, old @palace, @palace) }
   claim if succeeds and not result.vote.is_carried() {
     @palace == old @palace and @seats == old @seats and every family: Family {
