@@ -1,4 +1,4 @@
-// monkey-parliament [--palace NUMBER]
+// monkey-parliament [PALACE]
 //
 // Runs the game on the terminal until the player quits.
 import cli
@@ -12,10 +12,10 @@ import ./view
 
 // Reach the throne room of a palace whose doors are opened by a vote of its monkeys.
 data Options {
-  palace: u32?,  // play this palace, and not a random one
+  palace: u32?,  // the number of a palace to play, in place of a random one
 }
 
-Options is cli.Cli { palace as "--palace NUMBER" }
+Options is cli.Cli { palace as "PALACE" }
 
 // A random palace gets a number that's short enough to pass on to a friend.
 const random_palaces = 100_000

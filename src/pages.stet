@@ -109,7 +109,7 @@ pub fn draw_leaving(edit page: Frame, challenge: Challenge) {
   ink.put_prose(
     edit page,
     12,
-    "Your game isn't saved. To start this one again, run with --palace {challenge.number}.",
+    "Your game isn't saved. To start this one again, give {challenge.number} as the argument.",
   )
   ink.put_keys(edit page, [("y", "leave"), ("Esc", "stay")])
 }

@@ -2,7 +2,7 @@
 import ./family { Resource }
 
 pub table Place | title: Str  | rich_in: Resource? | description: Str {
-  courtyard     | "Courtyard" | none               | "Twenty-five seats are worn into the banyan's roots."
+  courtyard     | "Courtyard" | none               | "Seats ring an old banyan."
   throne_room   | "Throne"    | none               | "A fig tree has grown straight through the throne."
   orangery      | "Orangery"  | :fruit             | "Orange trees have shouldered out the last of the glass."
   fig_court     | "Fig Court" | :fruit             | "Wasps lie drunk among the fallen figs."

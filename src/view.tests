@@ -1,6 +1,8 @@
+import random
 import ./challenge { Challenge }
 import ./game { Game }
 import ./samples
+import ./story
 
 fn sample_app() -> App {
   var app = App.new(Challenge { number: 7, start: Game.new(samples.sample_setup()), record: 10 })
@@ -125,4 +127,30 @@ test "a hint says what she could do here" {
 test "the council's screen reminds her what the families want" {
   screen = screen_after("p\r")
   expect screen.contains("♥ Cistern, Armory") and screen.contains("♥ Langurs by night 3!")
+}
+
+// This calls the app directly, since a Session would recover from a panic.
+test "no keys break a screen, or make a message too long for its place" (number: u32) {
+  var app = App.new(Challenge.new(number)), rng = random.new(number)
+  keys: List<tui.Key> = [:enter, :enter, :enter, :tab, :escape]
+  letters = "wasdwasd12345pfnq?".char_list().map(letter => tui.Key.char(letter))
+  choices = keys + letters
+  for step in 0..300 {
+    app.press(choices[rng.below(choices.size)])
+    expect ink.prose_rows(app.message) <= day_view.message_rows
+    if story.hint(app.game) is some(hint) { expect ink.prose_rows(hint) == 1 }
+    if step % 5 == 0 { expect not page_of(app).text().is_blank() }
+  }
+}
+
+// She stays, or steps out and back, as a promise breaks, gifts arrive and new Speakers greet her.
+test "the busiest mornings in the courtyard fit in the message's rows" (number: u32) {
+  start = App.new(Challenge.new(number))
+  for day in ["\rn", "a\rnd", "d\rna", "w\rns"] {
+    var app = copy start
+    for char in "\rp{day.repeat(4)}".chars {
+      app.press(if char == '\r' { :enter } else { :char(char) })
+      expect ink.prose_rows(app.message) <= day_view.message_rows
+    }
+  }
 }

@@ -1,11 +1,21 @@
-// Types into the built program, PROGRAM, on a terminal of its own, and checks what it draws.
-//
-// Keep this to starting, a key or two and quitting. Test whole screens with a ui.Session.
+// Plays the built program, PROGRAM, from its title to the throne room, on a terminal of its own.
 import exec
 import net
 import settings
 import tasks
 import extra/tui
+
+// The keys to type, and what the screen then has to show.
+const walkthrough: [(Str, Str)] = [
+  ("\r", "10 hours until dusk"),
+  ("dpaawds4\rwwd\r", "Night 1   CARRIED"),
+  ("\r5awd3sdada\rwwaa3\r", "You've kept your word to the Howlers"),
+  ("\rwpdasawswds\rwwddw\r", "Night 3   CARRIED"),
+  ("\ra5wddwsd4\raawww\r", "Night 4   CARRIED"),
+  ("\rswswaww\rd\r", "You've broken your word to the Capuchins"),
+  ("\rsw1dass3as1\rwwddwwwwddd\r", "Night 6   CARRIED"),
+  ("\rwdwwdd", "You finished palace 1 in 6 nights, and the Royal Surveyor took 13."),
+]
 
 // Plays the program's output on `screen`, which is a terminal emulator, until that shows `text`.
 fn wait_for(terminal: net.Conn, edit screen: tui.Pane, text: Str) {
@@ -25,16 +35,16 @@ fn main() {
     input_permit: exec.any_input(),
   }
 
-  // To pass arguments, write "{program} ARG" in place of `program`.
-  :started(child) = exec.start(program, options) else panic("it didn't start")
+  :started(child) = exec.start("{program} 1", options) else panic("it didn't start")
   terminal = Exec.stream(child, :input) else panic("it has no terminal")
   var screen = tui.Pane.new(80, 24, 0)
-  wait_for(terminal, edit screen, "The Royal Surveyor")
-  terminal.add("\r".bytes)
-  wait_for(terminal, edit screen, "10 hours until dusk")
-  terminal.add("p".bytes)
-  wait_for(terminal, edit screen, "by night 3")
-  terminal.add("qy".bytes)
+  wait_for(terminal, edit screen, "This is palace 1.")
+  for (keys, shown) in walkthrough {
+    terminal.add(keys.bytes)
+    wait_for(terminal, edit screen, shown)
+  }
+
+  terminal.add("q".bytes)
 
   // Read to the end, since it can't end while the terminal's buffer is full.
   while tasks.limit_waits(10s, () => terminal.next()) is not none {}
