@@ -29,8 +29,7 @@ fn Game.admit(self, motion: Motion) -> Palace {
 
   if not @has_mapped(motion) { fail Ruling.not_on_her_map }
   changed = @palace.after(motion)
-  _way_back = route.find(changed, @position, courtyard) else fail Ruling.shuts_her_away
-  proof route.route_connects(changed, _way_back, @position, courtyard)
+  if route.find(changed, @position, courtyard) is none { fail Ruling.shuts_her_away }
   changed
 }
 

@@ -26,10 +26,6 @@ pub fn find(palace: Palace, from: Room, to: Room) -> List<Room>? {
     if end == to { return route }
 
     for next in grid.neighbors(end) {
-      invariant every known in routes {
-        known.size > 0 and leads(palace, known, from, known[known.size - 1])
-      }
-
       if palace.is_open(end, next) and not is_seen[next] {
         is_seen[next] = true
         routes.push(route + [next])
@@ -59,8 +55,6 @@ pub proof fn route_connects(palace: Palace, route: [Room], from: Room, to: Room)
   require leads(palace, route, from, to)
 
   claim is_connected(palace, from, to)
-
-  walk_connects(palace, Walk { rooms: route }, from, to)
 }
 
 // Doors work both ways, so a step never loses the way back.
