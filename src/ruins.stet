@@ -2,7 +2,6 @@
 //
 // The rooms are dealt into wards, from the courtyard inward. A door joins only rooms of the same
 // ward or of successive ones, and those between wards start shut, so each ward costs a vote.
-import arrays
 import random { Rng }
 import ./family { Amounts, Family, Gift, Resource, Wishes, family_count }
 import ./game { Setup }
@@ -106,8 +105,8 @@ fn furnish(edit palace: Palace, edit rng: Rng) {
 
 // A family wants the two rooms that suit its tastes best, of those that other families hold.
 fn choose_wishes(palace: Palace, edit rng: Rng) -> [Wishes; family_count] {
-  favorites = rng.sample(Gift.all, family_count)
-  arrays.filled_by(index => {
+  var wishes = [Wishes { tastes: Amounts {}, wanted_rooms: [], favorite: :mirror }; family_count]
+  for index, favorite in rng.sample(Gift.all, family_count) {
     weights = rng.sample([1, 2, 3], 3)
     tastes = Amounts { fruit: weights[0], water: weights[1], shade: weights[2] }
     best_first = grid.all_rooms()
@@ -115,8 +114,10 @@ fn choose_wishes(palace: Palace, edit rng: Rng) -> [Wishes; family_count] {
       .sorted_by(
         room => -Resource.all.sum(each => tastes.get(each) * palace.rooms[room].yield.get(each))
       )
-    Wishes { tastes, wanted_rooms: best_first[..2], favorite: favorites[index] }
-  })
+    wishes[index] = Wishes { tastes, wanted_rooms: best_first[..2], favorite }
+  }
+
+  wishes
 }
 
 fn deal_seats(edit rng: Rng) -> Seats {
