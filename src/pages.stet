@@ -43,8 +43,8 @@ pub fn draw_title(edit page: Frame, challenge: Challenge) {
     By day, walk the halls, learn their wishes, carry gifts and collect pledges.
     At dusk, propose one change of doors or territory.
 
-    This is palace {challenge.number}. The Royal Surveyor got in after {challenge.record} nights of bribery,
-    and has never stopped mentioning it.
+    This is palace {challenge.number}. The Royal Surveyor got in after {challenge.record} nights
+    of bribery, and has never stopped mentioning it.
     """)
   ink.put_keys(edit page, [("Enter", "begin"), ("?", "rules"), ("q", "quit")])
 }
