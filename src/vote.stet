@@ -40,6 +40,11 @@ pub fn Ballot.stance(self) -> Stance {
 pub fn Ballot.relies_on_favors(self) -> Bool { @stance() is :aye and @gain() + @pledge <= 0 }
 
 pub fn opens_throne_room(motion: Motion) -> Bool {
+  claim result == match motion {
+    :open(a, b) => [a, b].has(throne_room)
+    :shut(_, _) | :grant(_, _) => false
+  }
+
   motion is :open(a, b) and (a == throne_room or b == throne_room)
 }
 
