@@ -18,6 +18,23 @@ pub fn Game.has_mapped(self, motion: Motion) -> Bool {
   }
 }
 
+spec fn is_on_her_map(motion: Motion, game: Game) -> Bool {
+  match motion {
+    :open(a, b) | :shut(a, b) => [game.map[a], game.map[b]].has(:visited)
+    :grant(room, _) => game.map[room] is :glimpsed | :visited
+  }
+}
+
+spec fn would_shut_her_away(motion: Motion, game: Game) -> Bool {
+  game.palace.after(motion) returns changed and not is_connected(changed, game.position, courtyard)
+}
+
+pub spec fn is_in_order(motion: Motion, game: Game) -> Bool {
+  is_on_her_map(motion, game)
+    and objection_to(motion, game.palace) is none
+    and not would_shut_her_away(motion, game)
+}
+
 // Returns the palace as the motion would leave it, or fails if it's out of order.
 fn Game.admit(self, motion: Motion) -> Palace {
   claim if succeeds {
@@ -47,6 +64,12 @@ fn Game.ballot(self, family: Family, changed: Palace) -> Ballot {
 
 // Returns how the families would vote now, or fails with an Objection or a Ruling.
 pub fn Game.forecast(self, motion: Motion) -> Vote {
+  // Every motion that's in order is heard, and the reason that's given for refusing one is true.
+  claim succeeds == is_in_order(motion, self)
+  claim (fails Ruling.not_on_her_map) == not is_on_her_map(motion, self)
+  claim if fails Ruling.shuts_her_away { would_shut_her_away(motion, self) }
+  claim if fails Objection(objection) { objection_to(motion, @palace) == some(objection) }
+
   claim if succeeds {
     result.motion == motion and result.ballots.size == family_count and every family: Family {
       result.ballots[Int(family)].family == family
@@ -71,6 +94,7 @@ pub fn Game.forecast(self, motion: Motion) -> Vote {
 
 // Puts a motion to the vote and ends the day, or fails as `forecast` does.
 pub fn Game.propose(edit self, motion: Motion) -> Minutes {
+  claim succeeds == is_in_order(motion, old self)
   claim if fails { identical(self, old self) }
   claim if succeeds { @day == old @day + 1 and @position == old @position }
   claim if succeeds { result.vote == (old self).forecast(motion) }

@@ -5,7 +5,7 @@ part bargaining, council, walking
 import ./family { Family, Gift, Wishes, family_count, gift_kinds }
 import ./forage
 import ./grid { Direction, Room, courtyard, room_count, throne_room }
-import ./palace { Motion, Palace, houses_every_family, is_enacted }
+import ./palace { Motion, Objection, Palace, houses_every_family, is_enacted, objection_to }
 import ./route { is_connected }
 import ./seats { Defection, Seats }
 import ./vote { Ballot, Vote }
@@ -45,10 +45,12 @@ pub type Game {
   // **The way back.** The mapmaker can always walk to the courtyard through open doors.
   claim is_connected(@palace, @position, courtyard)
   claim houses_every_family(@palace)
+  claim @palace.has_common_ground()
   claim 0 <= @hours <= daylight_hours and @day >= 1
 
 pub fn Game.new(setup: Setup) -> Game {
   require Family.all.all(family => setup.palace.houses(family))
+  require setup.palace.has_common_ground()
 
   proof route.route_connects(setup.palace, [courtyard], courtyard, courtyard)
   var game = Game {

@@ -53,6 +53,10 @@ pub spec fn houses_every_family(palace: Palace) -> Bool {
   every family: Family { palace.houses(family) }
 }
 
+pub fn Palace.has_common_ground(self) -> Bool {
+  @rooms[courtyard].holder is none and @rooms[throne_room].holder is none
+}
+
 fn Palace.holds_another(self, family: Family, room: Room) -> Bool {
   claim result == any other in 0..room_count { other != room and @is_held_by(other, family) }
 
@@ -74,7 +78,8 @@ pub spec fn is_enacted(motion: Motion, before: Palace, after: Palace) -> Bool {
   }
 
   has_right_doors and every room: Room {
-    after.rooms[room].yield == before.rooms[room].yield
+    after.rooms[room].place == before.rooms[room].place
+      and after.rooms[room].yield == before.rooms[room].yield
       and after.rooms[room].holder == match motion {
         :grant(granted, family) if granted == room => some(family)
         else => before.rooms[room].holder
@@ -82,8 +87,28 @@ pub spec fn is_enacted(motion: Motion, before: Palace, after: Palace) -> Bool {
   }
 }
 
+// Says why the palace can't be changed in this way, if it can't.
+pub spec fn objection_to(motion: Motion, palace: Palace) -> Objection? {
+  match motion {
+    :open(a, b) | :shut(a, b) if palace.between(a, b) is :wall => :no_such_door
+    :open(a, b) if palace.between(a, b) is :open_door => :changes_nothing
+    :shut(a, b) if palace.between(a, b) is :shut_door => :changes_nothing
+    :grant(room, _) if [courtyard, throne_room].has(room) => :common_ground
+    :grant(room, family) if palace.rooms[room].holder == some(family) => :changes_nothing
+    :grant(room, _) if is_last_room(palace, room) => :last_room
+    else => none
+  }
+}
+
+spec fn is_last_room(palace: Palace, room: Room) -> Bool {
+  palace.rooms[room].holder is not none and every other: Room {
+    other == room or palace.rooms[other].holder != palace.rooms[room].holder
+  }
+}
+
 // Returns the palace as it would be if the motion carried, or fails with an Objection.
 pub fn Palace.after(self, motion: Motion) -> Palace {
+  claim if objection_to(motion, self) is some(objection) { fails objection } else { succeeds }
   claim if succeeds { is_enacted(motion, self, result) }
   claim if succeeds and houses_every_family(self) { houses_every_family(result) }
 
