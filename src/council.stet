@@ -37,6 +37,7 @@ pub spec fn is_in_order(motion: Motion, game: Game) -> Bool {
 
 // Returns the palace as the motion would leave it, or fails if it's out of order.
 fn Game.admit(self, motion: Motion) -> Palace {
+  claim succeeds == is_in_order(motion, self)
   claim if succeeds {
     result == @palace.after(motion)
       and is_enacted(motion, @palace, result)
@@ -97,7 +98,10 @@ pub fn Game.propose(edit self, motion: Motion) -> Minutes {
   claim succeeds == is_in_order(motion, old self)
   claim if fails { identical(self, old self) }
   claim if succeeds { @day == old @day + 1 and @position == old @position }
-  claim if succeeds { result.vote == (old self).forecast(motion) }
+  claim if succeeds {
+    result.vote == (old self).forecast(motion) and result.night == old @day
+  }
+
   claim if succeeds and result.vote.is_carried() { is_enacted(motion, old @palace, @palace) }
   claim if succeeds and not result.vote.is_carried() {
     @palace == old @palace and @seats == old @seats and every family: Family {
@@ -105,11 +109,33 @@ pub fn Game.propose(edit self, motion: Motion) -> Minutes {
     }
   }
 
+  // The adult that moves is the right one, and is the one in the minutes.
+  claim if succeeds {
+    if result.vote.is_carried() {
+      follows_fortune(result.vote, result.defection, old @seats, @seats)
+    } else {
+      result.defection is none
+    }
+  }
+
+  // A family's favors are all spent if they tipped its vote, and are otherwise all kept.
+  claim if succeeds and result.vote.is_carried() {
+    every family: Family {
+      is_spent = result.vote.ballots[Int(family)].relies_on_favors()
+      @relation(family).favors == if is_spent { 0 } else { (old self).relation(family).favors }
+    }
+  }
+
   var minutes = Minutes { night: @day, vote: @forecast(motion) }
   if minutes.vote.is_carried() {
     @palace = @admit(motion)
     minutes.defection = @seats.follow_fortune(minutes.vote)
-    for ballot in minutes.vote.ballots {
+    for at, ballot in minutes.vote.ballots {
+      invariant every i in 0..family_count {
+        is_spent = i < at and minutes.vote.ballots[i].relies_on_favors()
+        @relations[i].favors == if is_spent { 0 } else { (old @relations)[i].favors }
+      }
+
       if ballot.relies_on_favors() { @relations[Int(ballot.family)].favors = 0 }
     }
   }

@@ -7,7 +7,7 @@ import ./forage
 import ./grid { Direction, Room, courtyard, room_count, throne_room }
 import ./palace { Motion, Objection, Palace, houses_every_family, is_enacted, objection_to }
 import ./route { is_connected }
-import ./seats { Defection, Seats }
+import ./seats { Defection, Seats, follows_fortune }
 import ./vote { Ballot, Vote }
 
 pub const daylight_hours = 10

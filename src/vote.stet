@@ -20,12 +20,20 @@ pub fn Ballot.gain_in(self, resource: Resource) -> Int {
   (@after.get(resource) - @before.get(resource)) * @tastes.get(resource)
 }
 
-pub fn Ballot.gain(self) -> Int { @gain_in(:fruit) + @gain_in(:water) + @gain_in(:shade) }
+pub fn Ballot.gain(self) -> Int {
+  claim result == change_in_worth(self)
+
+  @gain_in(:fruit) + @gain_in(:water) + @gain_in(:shade)
+}
 
 pub fn Ballot.total(self) -> Int { @gain() + @favors + @pledge }
 
 spec fn worth(amounts: Amounts, tastes: Amounts) -> Int {
   amounts.fruit * tastes.fruit + amounts.water * tastes.water + amounts.shade * tastes.shade
+}
+
+pub spec fn change_in_worth(ballot: Ballot) -> Int {
+  worth(ballot.after, ballot.tastes) - worth(ballot.before, ballot.tastes)
 }
 
 pub fn Ballot.stance(self) -> Stance {
@@ -37,7 +45,12 @@ pub fn Ballot.stance(self) -> Stance {
 }
 
 // True if the family votes aye, but wouldn't have without the favors that it owes.
-pub fn Ballot.relies_on_favors(self) -> Bool { @stance() is :aye and @gain() + @pledge <= 0 }
+pub fn Ballot.relies_on_favors(self) -> Bool {
+  spec without_favors = change_in_worth(self) + @pledge
+  claim result == (without_favors <= 0 < without_favors + @favors)
+
+  @stance() is :aye and @gain() + @pledge <= 0
+}
 
 pub fn opens_throne_room(motion: Motion) -> Bool {
   claim result == match motion {
