@@ -47,6 +47,18 @@ pub type Game {
   claim houses_every_family(@palace)
   claim @palace.has_common_ground()
   claim 0 <= @hours <= daylight_hours and @day >= 1
+  // Each thing changes only by the actions that are listed for it, whatever is added later.
+  claim every method { @wishes == old @wishes }
+  claim every method except [propose] { @palace == old @palace and @seats == old @seats }
+  claim every method except [walk] { @position == old @position }
+  claim every method except [propose, sleep] { @day == old @day }
+  claim every method except [walk, propose, sleep] { @hours == old @hours }
+  claim every method except [give, propose] {
+    every i in 0..family_count { @relations[i].favors == (old @relations)[i].favors }
+  }
+  claim every method except [collect_pledge] {
+    every i in 0..family_count { @relations[i].promised_by == (old @relations)[i].promised_by }
+  }
 
 pub fn Game.new(setup: Setup) -> Game {
   require Family.all.all(family => setup.palace.houses(family))
