@@ -29,6 +29,12 @@ pub fn distance(a: Room, b: Room) -> Int {
 // Returns none at the palace's outer wall.
 pub fn neighbor(room: Room, direction: Direction) -> Room? {
   claim if result is some(next) { distance(room, next) == 1 }
+  claim match direction {
+    :north => if room < columns { result is none } else { result == room - columns }
+    :east => if (room + 1) % columns == 0 { result is none } else { result == room + 1 }
+    :south => if room + columns >= room_count { result is none } else { result == room + columns }
+    :west => if room % columns == 0 { result is none } else { result == room - 1 }
+  }
 
   column = column_of(room) + direction.across
   row = row_of(room) + direction.down
