@@ -85,9 +85,19 @@ pub fn Game.wishes_of(self, family: Family) -> read Wishes { @wishes[Int(family)
 
 // The families take turns to send a Speaker to the courtyard, so she can deal with each of them
 // even if all its rooms are shut away.
-pub fn Game.speaker(self) -> Family { Family.all[(@day - 1) % family_count] }
+pub fn Game.speaker(self) -> Family {
+  claim Int(result) == (@day - 1) % 5
+
+  Family.all[(@day - 1) % family_count]
+}
 
 // The family that she would find in a room.
 pub fn Game.host_of(self, room: Room) -> Family? {
+  claim every family: Family {
+    (result == some(family))
+      == (@palace.rooms[room].holder == some(family)
+        or (room == courtyard and family == @speaker()))
+  }
+
   if room == courtyard { @speaker() } else { @palace.rooms[room].holder }
 }
