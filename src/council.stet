@@ -97,7 +97,7 @@ pub fn Game.forecast(self, motion: Motion) -> Vote {
 pub fn Game.propose(edit self, motion: Motion) -> Minutes {
   claim succeeds == is_in_order(motion, old self)
   claim if fails { identical(self, old self) }
-  claim if succeeds { @day == old @day + 1 and @position == old @position }
+  claim if succeeds { has_dawned(old self, self) and @position == old @position }
   claim if succeeds {
     result.vote == (old self).forecast(motion) and result.night == old @day
   }
@@ -144,11 +144,21 @@ pub fn Game.propose(edit self, motion: Motion) -> Minutes {
   minutes
 }
 
+// Says that the next day has begun, with all its daylight, a new Speaker and the peddler's gift.
+spec fn has_dawned(before: Game, after: Game) -> Bool {
+  var lying = before.loose_gifts
+  lying[courtyard] = lying[courtyard] else Gift.all[after.day % gift_kinds]
+  after.day == before.day + 1
+    and after.hours == 10
+    and has_looked_around(before, after)
+    and has_picked_up(lying, before, after)
+}
+
 // Ends the day. A peddler leaves a gift in the courtyard if there's none there, so she can never
 // run out of things to bargain with.
 pub fn Game.sleep(edit self) {
   claim @palace == old @palace and @seats == old @seats and @position == old @position
-  claim @day == old @day + 1
+  claim has_dawned(old self, self)
   claim every family: Family {
     @relation(family).favors == (old self).relation(family).favors
   }
