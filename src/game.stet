@@ -47,6 +47,12 @@ pub type Game {
   claim houses_every_family(@palace)
   claim @palace.has_common_ground()
   claim 0 <= @hours <= daylight_hours and @day >= 1
+  // No door is ever walled up, so a palace that has a way in keeps it (last_resort.stet).
+  claim every method {
+    every a: Room, b: Room {
+      (@palace.between(a, b) is :wall) == ((old @palace).between(a, b) is :wall)
+    }
+  }
   // Each thing changes only by the actions that are listed for it, whatever is added later.
   claim every method { @wishes == old @wishes }
   claim every method except [propose] { @palace == old @palace and @seats == old @seats }

@@ -13,12 +13,14 @@ pub spec fn leads(palace: Palace, route: [Room], from: Room, to: Room) -> Bool {
 // Returns a route with the fewest steps, including both its ends.
 pub fn find(palace: Palace, from: Room, to: Room) -> List<Room>? {
   claim if result is some(route) { leads(palace, route, from, to) }
+  claim terminates
   claim if result is none { not is_connected(palace, from, to) }
 
   var is_seen = [false; room_count], routes: List<List<Room>> = [[from]], at = 0
   spec var is_tried = [false; room_count]
   is_seen[from] = true
   while at < routes.size {
+    decreases is_seen.count(seen => not seen) + routes.size - at
     invariant every route in routes {
       route.size > 0 and leads(palace, route, from, route[route.size - 1])
     }
@@ -39,7 +41,10 @@ pub fn find(palace: Palace, from: Room, to: Room) -> List<Room>? {
     end = route[route.size - 1]
     if end == to { return route }
 
+    spec most_routes = is_seen.count(seen => not seen) + routes.size
     for next in grid.neighbors(end) {
+      invariant is_seen.count(seen => not seen) + routes.size == most_routes
+
       if palace.is_open(end, next) and not is_seen[next] {
         is_seen[next] = true
         routes.push(route + [next])

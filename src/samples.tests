@@ -14,6 +14,7 @@ import ./family { Amounts, Family, Gift, Wishes }
 import ./game { Game, Setup }
 import ./grid
 import ./palace { Chamber, Motion, Palace }
+import ./ruins
 import ./seats { Seats }
 
 pub fn sample_palace() -> Palace {
@@ -87,6 +88,20 @@ pub fn sample_setup() -> Setup {
       },
     ],
   }
+}
+
+// A generated palace as a long game might leave it, with any of its doors shut, and often with a
+// family that's down to its last room or adult. Gifts lie everywhere, so that more motions carry.
+pub fn disorderly_setup(edit rng: random.Rng) -> Setup {
+  var setup = ruins.generate(edit rng), adults = [1; 5]
+  for _ in 0..200 {
+    setup.palace = setup.palace.after(any_motion(edit rng)) catch _ { continue }
+  }
+
+  for block in [10, 5, 3, 1, 1] { adults[rng.below(5)] += block }
+  setup.seats = Seats.new(adults)
+  for edit gift in setup.loose_gifts { gift = rng.choice(Gift.all) }
+  setup
 }
 
 // Spends a day at random. Many of the attempts are refused, as a player's would be.

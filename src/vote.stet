@@ -85,3 +85,10 @@ pub proof fn every_adult_is_counted_once(vote: Vote) {
   claim vote.count(:aye) + vote.count(:nay) + vote.count(:abstain)
     == vote.ballots.sum(ballot => ballot.adults)
 }
+
+pub proof fn carries_if_unanimous(vote: Vote) {
+  require vote.ballots.size > 0
+  require every ballot in vote.ballots { ballot.adults > 0 and ballot.stance() is :aye }
+
+  claim vote.is_carried()
+}

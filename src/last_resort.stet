@@ -1,0 +1,147 @@
+// Proves that she can't spoil a game, by giving a way to win from wherever she has got to. It's far
+// too slow to be a strategy, and the program never calls it.
+//
+// For each shut door, she goes to look at it, returns to the courtyard, and passes the peddler's
+// gifts on to the Speakers until every family owes her more than the door would cost it.
+import ./family { Family, Gift, family_count }
+import ./game { Game, pledge_favors }
+import ./grid { Direction, Room, courtyard, throne_room }
+import ./palace { Palace, is_enacted }
+import ./route { leads }
+import ./vote
+
+// Each function here is proved never to fail, with this or with any of the game's refusals.
+type Stuck {}
+
+// Says that `way` would lead from the courtyard to the throne room if all its doors were open.
+pub spec fn is_way_in(palace: Palace, way: [Room]) -> Bool {
+  way.size > 0
+    and way[0] == courtyard
+    and way[way.size - 1] == throne_room
+    and every i in 1..way.size { palace.between(way[i - 1], way[i]) is not :wall }
+}
+
+pub fn win(edit game: Game, way: [Room]) {
+  proved require is_way_in(game.palace, way)
+  claim terminates
+  claim succeeds and game.position == throne_room and game.is_won()
+
+  for at in 1..way.size {
+    invariant is_way_in(game.palace, way)
+    invariant every i in 1..at { game.palace.is_open(way[i - 1], way[i]) }
+
+    if not game.palace.is_open(way[at - 1], way[at]) {
+      go_to_courtyard(edit game)
+      follow(edit game, way[..at], way[at - 1])
+      go_to_courtyard(edit game)
+      buy_door(edit game, way[at - 1], way[at])
+    }
+  }
+
+  go_to_courtyard(edit game)
+  follow(edit game, way, throne_room)
+}
+
+spec fn has_lost_no_ground(before: Game, after: Game) -> Bool {
+  after.palace == before.palace and after.wishes == before.wishes and every room: Room {
+    if before.map[room] is :visited { after.map[room] is :visited }
+  }
+}
+
+fn go_to_courtyard(edit game: Game) {
+  claim succeeds and game.position == courtyard and has_lost_no_ground(old game, game)
+
+  way_back = route.find(game.palace, game.position, courtyard) else fail Stuck {}
+  follow(edit game, way_back, courtyard)
+}
+
+// She sleeps in every room, so that there's always daylight for the next step.
+fn follow(edit game: Game, rooms: [Room], end: Room) {
+  proved require leads(game.palace, rooms, game.position, end)
+  claim succeeds and game.position == end and game.map[end] is :visited
+  claim has_lost_no_ground(old game, game)
+
+  game.sleep()
+  for at in 1..rooms.size {
+    invariant game.position == rooms[at - 1] and game.map[game.position] is :visited
+    invariant game.hours >= 2 and has_lost_no_ground(old game, game)
+
+    game.walk(direction_to(game.position, rooms[at]))
+    game.sleep()
+  }
+}
+
+fn direction_to(here: Room, next: Room) -> Direction {
+  claim if grid.distance(here, next) == 1 { grid.neighbor(here, result) == some(next) }
+
+  if next == here + 1 { return :east }
+  if next == here - 1 { return :west }
+  if next < here { :north } else { :south }
+}
+
+fn buy_door(edit game: Game, near: Room, far: Room) {
+  proved require game.position == courtyard and game.map[near] is :visited
+  proved require game.palace.between(near, far) is :shut_door
+  claim succeeds and is_enacted(:open(near, far), (old game).palace, game.palace)
+
+  prove every palace: Palace { route.is_connected(palace, courtyard, courtyard) } by {
+    route.route_connects(palace, [courtyard], courtyard, courtyard)
+  }
+
+  ballots = game.forecast(:open(near, far)).ballots
+  loser = ballots.min_by(ballot => ballot.gain()) else fail Stuck {}
+
+  // This is enough even for a family to which she has broken her word.
+  earn_favors(edit game, pledge_favors + 1 - loser.gain())
+  minutes = game.propose(:open(near, far))
+  prove every i in 0..family_count { minutes.vote.ballots[i].family == ballots[i].family }
+  prove every i in 0..family_count { minutes.vote.ballots[i].stance() is :aye }
+  prove every i in 0..family_count { minutes.vote.ballots[i].adults > 0 }
+  proof vote.carries_if_unanimous(minutes.vote)
+}
+
+fn earn_favors(edit game: Game, wanted: Int) {
+  proved require game.position == courtyard
+  claim succeeds and game.position == courtyard and has_lost_no_ground(old game, game)
+  claim every family: Family { game.relation(family).favors >= wanted }
+
+  for earned in 0..wanted {
+    invariant game.position == courtyard and has_lost_no_ground(old game, game)
+    invariant every family: Family { game.relation(family).favors >= earned }
+
+    court_every_speaker(edit game)
+  }
+}
+
+fn court_every_speaker(edit game: Game) {
+  proved require game.position == courtyard
+  claim succeeds and game.position == courtyard and has_lost_no_ground(old game, game)
+  claim every family: Family {
+    game.relation(family).favors > (old game).relation(family).favors
+  }
+
+  for days in 0..family_count {
+    invariant game.position == courtyard and has_lost_no_ground(old game, game)
+    invariant game.day == (old game).day + days
+    invariant every family: Family {
+      has_spoken = (Int(family) - (old game).day).floor_mod(family_count) < days
+      game.relation(family).favors >= (old game).relation(family).favors + Int(has_spoken)
+    }
+
+    court_next_speaker(edit game)
+  }
+}
+
+fn court_next_speaker(edit game: Game) {
+  proved require game.position == courtyard
+  claim succeeds and game.position == courtyard and has_lost_no_ground(old game, game)
+  claim game.day == (old game).day + 1
+  claim every family: Family {
+    game.relation(family).favors
+      >= (old game).relation(family).favors + Int(family == game.speaker())
+  }
+
+  game.sleep()
+  gift = Gift.all.first_where(each => game.satchel[Int(each)] > 0) else fail Stuck {}
+  _ = game.give(gift)
+}
