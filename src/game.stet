@@ -6,7 +6,7 @@ import ./family { Family, Gift, Wishes, family_count, gift_kinds }
 import ./forage
 import ./grid { Direction, Room, courtyard, room_count, throne_room }
 import ./palace { Motion, Objection, Palace, houses_every_family, is_enacted, objection_to }
-import ./route { is_connected }
+import ./route { has_way_in, is_connected }
 import ./seats { Defection, Seats, follows_fortune }
 import ./vote { Ballot, Vote }
 
@@ -47,7 +47,10 @@ pub type Game {
   claim houses_every_family(@palace)
   claim @palace.has_common_ground()
   claim 0 <= @hours <= daylight_hours and @day >= 1
-  // No door is ever walled up, so a palace that has a way in keeps it (last_resort.stet).
+  // **The way in.** Only doors keep her from the throne room, and last_resort.stet proves that she
+  // can always get them opened.
+  claim has_way_in(@palace)
+  // No wall is ever built or pulled down.
   claim every method {
     every a: Room, b: Room {
       (@palace.between(a, b) is :wall) == ((old @palace).between(a, b) is :wall)
@@ -69,6 +72,7 @@ pub type Game {
 pub fn Game.new(setup: Setup) -> Game {
   require Family.all.all(family => setup.palace.houses(family))
   require setup.palace.has_common_ground()
+  proved require has_way_in(setup.palace)
 
   proof route.route_connects(setup.palace, [courtyard], courtyard, courtyard)
   var game = Game {

@@ -7,20 +7,13 @@ import ./family { Family, Gift, family_count }
 import ./game { Game, pledge_favors }
 import ./grid { Direction, Room, courtyard, throne_room }
 import ./palace { Palace, is_enacted }
-import ./route { leads }
+import ./route { is_way_in, leads }
 import ./vote
 
 // Each function here is proved never to fail, with this or with any of the game's refusals.
 type Stuck {}
 
-// Says that `way` would lead from the courtyard to the throne room if all its doors were open.
-pub spec fn is_way_in(palace: Palace, way: [Room]) -> Bool {
-  way.size > 0
-    and way[0] == courtyard
-    and way[way.size - 1] == throne_room
-    and every i in 1..way.size { palace.between(way[i - 1], way[i]) is not :wall }
-}
-
+// Game claims that there's always such a `way`.
 pub fn win(edit game: Game, way: [Room]) {
   proved require is_way_in(game.palace, way)
   claim terminates

@@ -1,4 +1,5 @@
 import random
+import ./palace { Palace }
 import ./samples
 
 fn way_in(take palace: Palace) -> List<Room> {

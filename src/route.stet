@@ -1,5 +1,5 @@
 // Finding a way through the open doors.
-import ./grid { Room, room_count }
+import ./grid { Room, courtyard, room_count, throne_room }
 import ./palace { Palace }
 
 // Says that `route` lists the rooms of a walk from one room to another, through open doors.
@@ -68,6 +68,18 @@ spec data Walk { rooms: List<Room> }
 
 pub spec fn is_connected(palace: Palace, from: Room, to: Room) -> Bool {
   any walk: Walk { leads(palace, walk.rooms, from, to) }
+}
+
+// Says that `way` would lead from the courtyard to the throne room if all its doors were open.
+pub spec fn is_way_in(palace: Palace, way: [Room]) -> Bool {
+  way.size > 0
+    and way[0] == courtyard
+    and way[way.size - 1] == throne_room
+    and every i in 1..way.size { palace.between(way[i - 1], way[i]) is not :wall }
+}
+
+pub spec fn has_way_in(palace: Palace) -> Bool {
+  any way: List<Room> { is_way_in(palace, way) }
 }
 
 proof fn walk_connects(palace: Palace, walk: Walk, from: Room, to: Room) {

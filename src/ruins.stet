@@ -8,7 +8,7 @@ import ./game { Setup }
 import ./grid { Room, courtyard, room_count, throne_room }
 import ./palace { Barrier, Chamber, Palace }
 import ./place { Place }
-import ./route
+import ./route { has_way_in, is_way_in }
 import ./seats { Seats, seat_count }
 
 // The first ward has the courtyard, and the last is the throne room.
@@ -18,6 +18,8 @@ const fewest_adults = 3
 const loose_gift_count = 8
 
 pub fn generate(edit rng: Rng) -> Setup {
+  claim has_way_in(result.palace)
+
   var palace = build_walls(edit rng)
   while not is_one_building(palace) { palace = build_walls(edit rng) }
   furnish(edit palace, edit rng)
@@ -74,11 +76,19 @@ fn build_walls(edit rng: Rng) -> Palace {
 
 // True if she can walk all of the first ward now, and could reach every room by opening doors.
 fn is_one_building(palace: Palace) -> Bool {
+  claim if result { has_way_in(palace) }
+
   var opened = palace
   for (a, b) in grid.adjoining_pairs() {
+    invariant every x: Room, y: Room {
+      if opened.is_open(x, y) { palace.between(x, y) is not :wall }
+    }
+
     if palace.between(a, b) is :shut_door { opened.set_between(a, b, :open_door) }
   }
 
+  prove grid.all_rooms()[throne_room] == throne_room
+  prove if route.find(opened, courtyard, throne_room) is some(way) { is_way_in(palace, way) }
   grid.all_rooms().all(room => route.find(opened, courtyard, room) is not none)
     and grid.all_rooms().count(room => route.find(palace, courtyard, room) is not none)
       == ward_sizes[0]
