@@ -7,7 +7,7 @@ import ./family { Family, Gift }
 import ./game { Game, Minutes }
 import ./grid { Direction }
 import ./pages { Chapter }
-import ./palace { Motion }
+import ./palace { Motion, is_enacted }
 import ./story
 
 pub type Screen = day | council(Draft) | minutes(Minutes, news: List<Text>) | ending
@@ -45,7 +45,36 @@ fn numbered<T: Copy>(key: Key, items: [T]) -> T? {
   items.get(Int(try char.to_digit(10)) - 1)
 }
 
+// Says that the key has put the motion that she was pointing at to the vote, and that the minutes
+// now on the screen have the vote that was forecast for it.
+spec fn has_held_vote(key: Key, before: App, after: App) -> Bool {
+  key is :enter
+    and before.cover is none
+    and before.screen is :council(drafted)
+    and drafted.motion(before.game) is some(motion)
+    and before.game.forecast(motion) returns forecast
+    and after.screen is :minutes(minutes, _)
+    and minutes.vote == forecast
+}
+
+// Says that the minutes on the screen are of a carried motion, which is all that changed the
+// palace.
+spec fn shows_enactment(before: App, after: App) -> Bool {
+  after.screen is :minutes(minutes, _)
+    and minutes.vote.is_carried()
+    and is_enacted(minutes.vote.motion, before.game.palace, after.game.palace)
+}
+
 pub fn App.press(edit self, key: Key) {
+  // Until the game ends, no key changes the palace except by the motion that she's pointing at.
+  claim if old @screen is not :ending and @game.palace != (old @game).palace {
+    has_held_vote(key, old self, self) and shows_enactment(old self, self)
+  }
+
+  claim if @screen is :minutes(_, _) and @screen != old @screen {
+    has_held_vote(key, old self, self)
+  }
+
   if key is :char('q') { return @ask_to_leave() }
   if key is :char('?') {
     @cover = :rules(:by_day)
@@ -105,6 +134,8 @@ fn App.press_at_council(edit self, key: Key, drafted: Draft) {
 }
 
 fn App.propose(edit self, motion: Motion) {
+  claim @game.palace == (old @game).palace or shows_enactment(old self, self)
+
   before = copy @game
 
   // If the motion is out of order, the council's screen already says why.

@@ -89,6 +89,12 @@ pub fn Game.forecast(self, motion: Motion) -> Vote {
     }
   }
 
+  // These are the numbers that the rules page gives.
+  claim if succeeds {
+    result.ballots.sum(ballot => ballot.adults) == 25
+      and result.needed() == if vote.opens_throne_room(motion) { 17 } else { 13 }
+  }
+
   changed = @admit(motion)
   Vote { motion, ballots: Family.all.map(family => @ballot(family, changed)) }
 }

@@ -72,6 +72,14 @@ fn draw_forecast(edit page: Frame, game: Game, motion: Motion) {
 }
 
 fn known_leaning(game: Game, ballot: Ballot) -> Leaning {
+  spec is_met = game.relations[Int(ballot.family)].is_met
+  claim match result {
+    :unknown => not is_met
+    :aye => is_met and ballot.stance() is :aye
+    :abstain => is_met and ballot.stance() is :abstain
+    :nay => is_met and ballot.stance() is :nay
+  }
+
   if game.relation(ballot.family).is_met { vote_view.leaning_of(ballot.stance()) } else { :unknown }
 }
 

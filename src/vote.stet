@@ -17,6 +17,12 @@ pub data Ballot {
 }
 
 pub fn Ballot.gain_in(self, resource: Resource) -> Int {
+  claim result == match resource {
+    :fruit => (@after.fruit - @before.fruit) * @tastes.fruit
+    :water => (@after.water - @before.water) * @tastes.water
+    :shade => (@after.shade - @before.shade) * @tastes.shade
+  }
+
   (@after.get(resource) - @before.get(resource)) * @tastes.get(resource)
 }
 
@@ -26,7 +32,11 @@ pub fn Ballot.gain(self) -> Int {
   @gain_in(:fruit) + @gain_in(:water) + @gain_in(:shade)
 }
 
-pub fn Ballot.total(self) -> Int { @gain() + @favors + @pledge }
+pub fn Ballot.total(self) -> Int {
+  claim result == change_in_worth(self) + @favors + @pledge
+
+  @gain() + @favors + @pledge
+}
 
 spec fn worth(amounts: Amounts, tastes: Amounts) -> Int {
   amounts.fruit * tastes.fruit + amounts.water * tastes.water + amounts.shade * tastes.shade
