@@ -4,9 +4,10 @@ import random
 import ./family { Amounts, Family }
 import ./game { Game, Ruling }
 import ./grid { Room, courtyard, throne_room }
-import ./palace { Motion, Palace }
+import ./palace { Motion, Objection, Palace }
 import ./ruins
 import ./samples
+import ./seats { Defection }
 
 // Each open door is listed in both directions.
 data Plan { open_doors: Set<(Int, Int)>, holders: List<Family?> }
@@ -49,53 +50,154 @@ fn range(plan: Plan, family: Family) -> Set<Int> {
   spread(plan, held, 2)
 }
 
-fn welfare(game: Game, plan: Plan, family: Family) -> Int {
+fn listed(amounts: Amounts) -> List<Int> { [amounts.fruit, amounts.water, amounts.shade] }
+
+fn takings(game: Game, plan: Plan, family: Family) -> List<Int> {
   ranges = Family.all.map(each => range(plan, each))
-  Amounts { fruit, water, shade } = game.wishes[Int(family)].tastes
-  ranges[Int(family)].keys().sum(room => {
-    (yield, crowd) = (game.palace.rooms[room].yield, ranges.count(each => each.has(room)))
-    fruit * (yield.fruit / crowd) + water * (yield.water / crowd) + shade * (yield.shade / crowd)
-  })
+  List.filled_by(
+    3,
+    resource => ranges[Int(family)].keys().sum(
+      room => listed(game.palace.rooms[room].yield)[resource] / ranges.count(each => each.has(room))
+    ),
+  )
 }
 
-fn owed(game: Game, family: Family) -> Int {
-  relation = game.relations[Int(family)]
-  deadline = relation.promised_by else return relation.favors
+fn pledged(game: Game, family: Family) -> Int {
+  deadline = game.relations[Int(family)].promised_by else return 0
   is_delivered = game.wishes[Int(family)].wanted_rooms.any(
     room => game.palace.rooms[room].holder == some(family)
   )
-  relation.favors + if is_delivered or game.day <= deadline { 5 } else { -5 }
+  if is_delivered or game.day <= deadline { 5 } else { -5 }
 }
 
-type Outcome = carried | defeated | would_strand_her | otherwise_out_of_order
+// One family's sums. Each list has its fruit, its water and its shade.
+pub data Reckoning {
+  family: Family,
+  adults: Int,
+  before: List<Int>,
+  after: List<Int>,
+  tastes: List<Int>,
+  gains: List<Int>,
+  favors: Int,
+  pledge: Int,
+  total: Int,
+}
+
+fn reckon(game: Game, motion: Motion, family: Family) -> Reckoning {
+  before = takings(game, plan_of(game.palace), family)
+  after = takings(game, amended(plan_of(game.palace), motion), family)
+  tastes = listed(game.wishes[Int(family)].tastes)
+  gains = List.filled_by(3, resource => (after[resource] - before[resource]) * tastes[resource])
+  (favors, pledge) = (game.relations[Int(family)].favors, pledged(game, family))
+  (adults, total) = (game.seats.of(family), gains.sum() + favors + pledge)
+  Reckoning { family, adults, before, after, tastes, gains, favors, pledge, total }
+}
+
+// What should come of a motion that's in order.
+pub data Sitting {
+  reckonings: List<Reckoning>,
+  needed: Int,
+  is_carried: Bool = false,
+  repaid: List<Family> = [],
+  defection: Defection? = none,
+}
+
+pub fn sitting_on(game: Game, motion: Motion) -> Sitting {
+  reckonings = Family.all.map(family => reckon(game, motion, family))
+  ayes = reckonings.filter(each => each.total > 0)
+  needed = if motion is :open(a, b) and [a, b].has(throne_room) { 17 } else { 13 }
+  if ayes.sum(each => each.adults) < needed { return Sitting { reckonings, needed } }
+
+  repaid = ayes.filter(each => each.total <= each.favors).map(each => each.family)
+  Sitting { defection: defection_among(reckonings), reckonings, needed, is_carried: true, repaid }
+}
+
+fn defection_among(reckonings: [Reckoning]) -> Defection? {
+  var worst = 0, best = 0, loser: Family? = none, winner: Family? = none
+  for each in reckonings {
+    gain = each.gains.sum()
+    if gain < worst { (worst, loser) = (gain, some(each.family)) }
+    if gain > best { (best, winner) = (gain, some(each.family)) }
+  }
+
+  (from, to) = (try loser, try winner)
+  if reckonings[Int(from)].adults > 1 { Defection { from, to } } else { none }
+}
+
+// These have the names of the game's Rulings and Objections.
+pub type Refusal =
+  | not_on_her_map
+  | no_such_door
+  | changes_nothing
+  | common_ground
+  | last_room
+  | shuts_her_away
+
+fn has_door(palace: Palace, a: Room, b: Room) -> Bool {
+  first = palace.rooms[min(a, b)]
+  ((a - b).abs() == 1 and first.east is not :wall)
+    or ((a - b).abs() == 5 and first.south is not :wall)
+}
+
+pub fn refusal_of(game: Game, motion: Motion) -> Refusal? {
+  match motion {
+    :open(a, b) | :shut(a, b) => {
+      if game.map[a] != :visited and game.map[b] != :visited { return :not_on_her_map }
+      if not has_door(game.palace, a, b) { return :no_such_door }
+    }
+    :grant(room, _) => if game.map[room] == :unknown { return :not_on_her_map }
+  }
+
+  after = amended(plan_of(game.palace), motion)
+  if after == plan_of(game.palace) { return :changes_nothing }
+  if [courtyard, throne_room].any(room => after.holders[room] is not none) { return :common_ground }
+  if Family.all.any(family => not after.holders.has(some(family))) { return :last_room }
+  if spread(after, Set.of([Int(game.position)]), 20).has(courtyard) {
+    none
+  } else {
+    :shuts_her_away
+  }
+}
+
+type Outcome = refused(Refusal) | defeated | carried(spends_favors: Bool, moves_an_adult: Bool)
 
 fn check_council(edit game: Game, motion: Motion) -> Outcome {
   dusk = copy game
-  before = plan_of(dusk.palace)
-  after = amended(before, motion)
-  is_stranded = not spread(after, Set.of([Int(dusk.position)]), 20).has(courtyard)
   minutes = game.propose(motion) catch e {
-    expect game == dusk
-    if e is not Ruling(:shuts_her_away) { return :otherwise_out_of_order }
-    expect is_stranded
-    return :would_strand_her
+    reason = match e {
+      Objection(objection) => objection.name
+      Ruling(ruling) => ruling.name
+    }
+
+    refusal = Refusal.from_name(reason) else panic("the model doesn't know of {reason}")
+    expect game == dusk and refusal_of(dusk, motion) == refusal
+    return :refused(refusal)
   }
 
-  totals = Family.all.map(
-    family => welfare(dusk, after, family) - welfare(dusk, before, family) + owed(dusk, family)
-  )
-  ayes = Family.all.filter(family => totals[Int(family)] > 0).sum(family => dusk.seats.of(family))
-  needed = if motion is :open(a, b) and [a, b].has(throne_room) { 17 } else { 13 }
-  expect not is_stranded and minutes.vote == dusk.forecast(motion)
-  expect minutes.vote.ballots.map(ballot => ballot.total()) == totals
-  expect minutes.vote.count(:aye) == ayes
-  expect plan_of(game.palace) == if ayes >= needed { after } else { before }
-  if ayes >= needed { :carried } else { :defeated }
+  expect refusal_of(dusk, motion) is none and minutes.vote == dusk.forecast(motion)
+  sitting = sitting_on(dusk, motion)
+  before = plan_of(dusk.palace)
+  expect plan_of(game.palace) == if sitting.is_carried { amended(before, motion) } else { before }
+  expect minutes.vote.ballots.map(ballot => ballot.total())
+    == sitting.reckonings.map(each => each.total)
+  expect minutes.vote.count(:aye)
+    == sitting.reckonings.sum(each => each.adults * Int(each.total > 0))
+  expect minutes.defection == sitting.defection
+  for each in sitting.reckonings {
+    joined = Int(sitting.defection?.to == each.family) - Int(sitting.defection?.from == each.family)
+    expect game.seats.of(each.family) == each.adults + joined
+    expect game.relation(each.family).favors
+      == if sitting.repaid.has(each.family) { 0 } else { each.favors }
+  }
+
+  if not sitting.is_carried { return :defeated }
+  :carried(not sitting.repaid.is_empty(), sitting.defection is not none)
 }
 
-fn check_campaign(seed: u32) -> List<Outcome> {
+fn check_campaign(seed: u32, is_disorderly: Bool) -> List<Outcome> {
   var rng = random.new(seed), outcomes = List<Outcome>()
-  var game = Game.new(ruins.generate(edit rng))
+  setup = if is_disorderly { samples.disorderly_setup(edit rng) } else { ruins.generate(edit rng) }
+  var game = Game.new(setup)
   for _ in 0..60 {
     samples.wander(edit game, edit rng)
     outcomes.push(check_council(edit game, samples.any_motion(edit rng)))
@@ -104,10 +206,17 @@ fn check_campaign(seed: u32) -> List<Outcome> {
   outcomes
 }
 
-test "every council agrees with the model" (seed: u32) { _ = check_campaign(seed) }
+test "every council agrees with the model" (seed: u32) {
+  for is_disorderly in [false, true] { _ = check_campaign(seed, is_disorderly) }
+}
 
 test "those campaigns reach every outcome" {
   var seen = Set<Outcome>()
-  for seed in 0..20 { seen.extend(check_campaign(u32(seed))) }
-  expect seen == Set.of(Outcome.all)
+  for seed in 0..40 {
+    seen.extend(check_campaign(u32(seed), is_disorderly: seed >= 20))
+  }
+
+  expect seen.has(:defeated)
+  for refusal in Refusal.all { expect seen.has(:refused(refusal)) }
+  expect seen.count(outcome => outcome is :carried(_, _)) == 4
 }
