@@ -64,15 +64,24 @@ pub fn aftermath(minutes: Minutes) -> List<Text> {
   lines
 }
 
-// A sentence for each promise that was kept or broken overnight.
+// Says which promises were kept or broken overnight. Several can run out at once, so the broken
+// ones share a sentence.
 pub fn promise_news(before: Game, after: Game) -> List<Text> {
-  Family.all.filter(family => after.pledge_of(family) != before.pledge_of(family)).map(family => {
+  var news = List<Text>(), wronged = List<Family>()
+  for family in Family.all.filter(each => after.pledge_of(each) != before.pledge_of(each)) {
     match after.pledge_of(family) {
-      :kept => "You've kept your word to the {family.title}, so their pledge stands."
-      :broken =>
-        "You've broken your word to the {family.title}, who now count {pledge_favors} against you."
-      :promised(night) => "The {family.title} are waiting for a room again, by night {night}."
+      :kept => news.push("You've kept your word to the {family.title}, so their pledge stands.")
+      :broken => wronged.push(family)
+      :promised(night) =>
+        news.push("The {family.title} are waiting for a room again, by night {night}.")
       :unasked => panic("a promise is never forgotten")
     }
-  })
+  }
+
+  if not wronged.is_empty() {
+    names = story.names(wronged)
+    news.push("You've broken your word to the {names}, who now count {pledge_favors} against you.")
+  }
+
+  news
 }

@@ -4,6 +4,7 @@ import extra/term_ui as ui
 import ./app { App }
 import ./challenge { Challenge }
 import ./debate
+import ./family { Family, Gift }
 import ./game { Game }
 import ./grid { Room }
 import ./model { Reckoning, Refusal, Sitting }
@@ -212,4 +213,41 @@ test "the throne room's door shows its two thirds" {
   var app = app_for(Game.new(setup))
   press_keys(edit app, "wddd\rnw\rw")
   expect check_proposal(edit app).count(row => row.contains("17 needed")) == 2
+}
+
+// The Macaques, the Howlers and the Tamarins each hold a room that they want, and all pledge on one
+// day. Every family owes her plenty, and she has long since broken her word to the Langurs.
+fn game_with_three_pledges() -> Game {
+  var setup = samples.sample_setup()
+  for room, family in [Family.macaques, :howlers] {
+    setup.palace.rooms[room].holder = family
+    setup.wishes[Int(family)].wanted_rooms = [room]
+  }
+
+  setup.wishes[Int(Family.tamarins)].wanted_rooms = [12]
+  var game = Game.new(setup)
+  _ = game.collect_pledge()
+  for _ in 0..28 {
+    game.sleep()
+    for gift in Gift.all {
+      _ = game.give(gift) catch _ {}
+    }
+  }
+
+  expect game.collect_pledge() == :tamarins
+  game.walk(:east)
+  expect game.collect_pledge() == :macaques
+  for _ in 0..2 { game.walk(:west) }
+  expect game.collect_pledge() == :howlers
+  game
+}
+
+test "the minutes have room for a night that keeps one promise and breaks three" {
+  var app = app_for(game_with_three_pledges())
+  for room in 0..2 { _ = app.game.propose(:grant(room, :capuchins)) }
+  app.screen = :council(:room(12, :langurs))
+  shown = squeezed(check_proposal(edit app).join(" "))
+  expect shown.contains("repaid your gifts") and shown.contains("An adult leaves")
+  expect shown.contains("You've kept your word to the Langurs")
+  expect shown.contains("You've broken your word to the Macaques, Howlers and Tamarins,")
 }

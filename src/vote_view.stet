@@ -40,6 +40,7 @@ const table_top = 5
 const resource_left = 13
 const resource_width = 15
 const favors_left = 58
+const aftermath_top = table_top + 13
 
 pub fn draw_minutes(edit page: Frame, game: Game, minutes: Minutes, news: [Text]) {
   vote = minutes.vote
@@ -62,8 +63,18 @@ pub fn draw_minutes(edit page: Frame, game: Game, minutes: Minutes, news: [Text]
   page.put(resource_left, table_top + 1, "before→after × how much they prize it", ink.soft)
   for index, ballot in vote.ballots { draw_ballot(edit page, table_top + 2 + 2 * index, ballot) }
 
-  ink.put_prose(edit page, table_top + 13, (debate.aftermath(minutes) + news).join("\n"))
+  draw_aftermath(edit page, debate.aftermath(minutes) + news)
   ink.put_keys(edit page, [("Enter", "sleep until dawn")])
+}
+
+// Each sentence starts a row, unless they would then run into the list of keys.
+fn draw_aftermath(edit page: Frame, sentences: [Text]) {
+  spaced_out = sentences.join("\n")
+  if aftermath_top + ink.prose_rows(spaced_out) < ink.page_rows {
+    ink.put_prose(edit page, aftermath_top, spaced_out)
+  } else {
+    ink.put_prose(edit page, aftermath_top - 1, sentences.join(" "))
+  }
 }
 
 fn draw_ballot(edit page: Frame, row: Int, ballot: Ballot) {

@@ -1,5 +1,6 @@
 import ./grid
 import ./samples
+import ./seats { Defection }
 
 test "the minutes show every number behind the vote" {
   var game = Game.new(samples.sample_setup()), page = ink.blank_page()
@@ -31,4 +32,20 @@ test "the minutes show every number behind the vote" {
 
     The palace stays as it was, and no favors are spent.
     """
+}
+
+test "the longest aftermath fits between the ballots and the keys" {
+  var game = Game.new(samples.sample_setup()), page = ink.blank_page()
+  var minutes = game.propose(:grant(12, :langurs))
+  for edit ballot in minutes.vote.ballots { (ballot.after, ballot.favors) = (ballot.before, 3) }
+  minutes.defection = Defection { from: :capuchins, to: :macaques }
+  most_news: List<Text> = [
+    "You've kept your word to the Langurs, so their pledge stands.",
+    "The Howlers are waiting for a room again, by night 1000.",
+    "You've broken your word to the Macaques, Tamarins and Capuchins, who now count 5 against you.",
+  ]
+  news = most_news[..each(0..4)]
+  draw_minutes(edit page, game, minutes, news)
+  expect page.text().lines()[17..].join(" ").words().list().join(" ")
+    == (debate.aftermath(minutes) + news + ["Enter sleep until dawn"]).join(" ")
 }
