@@ -21,7 +21,7 @@
 - She can propose only a door of a room that she has been in, or a room that she has seen or been told of.
 - A motion that's out of order doesn't use up the night.
 - A forecast shows only the families that she has met. The explanation afterward shows all five.
-- A family that already holds a room that it wants will pledge even while another promise is waiting. If it later has no such room, the promise is waiting or broken again.
+- A family that already holds a room that it wants will pledge even while another promise is waiting. If it later has no such room, the promise is waiting or broken again. So several can be waiting, and the screen then reminds her of the one that's due first.
 - A family's favors and its broken promise are added together to decide whether it slows her down.
 - The game ends when she walks into the throne room, and not when its door opens.
 - Only palaces that take the Royal Surveyor 10 to 14 nights are offered. So a change to the rules, or to how he plays, can change which palace a number gives.

@@ -78,17 +78,18 @@ pub fn wanted_rooms(game: Game, family: Family) -> Text {
   "♥ {titles.join(", ")}"
 }
 
+// If she takes back a room that she has delivered, several promises can be waiting. This shows the
+// one that's due first.
 pub fn draw_promise(edit page: Frame, game: Game) {
-  for family in Family.all {
-    if game.pledge_of(family) is :promised(last_night) {
-      page.put(
-        map_view.beside,
-        16,
-        "♥ {family.title} by night {last_night}!",
-        ink.bold(ink.of_family(family)),
-      )
-    }
-  }
+  waiting = Family.all.filter_map(each => if game.pledge_of(each) is :promised(night) {
+    some((each, night))
+  } else {
+    none
+  })
+
+  (family, last_night) = waiting.min_by(((_, night)) => night) else return
+  reminder = "♥ {family.title} by night {last_night}!"
+  page.put(map_view.beside, 16, reminder, ink.bold(ink.of_family(family)))
 }
 
 fn draw_satchel(edit page: Frame, game: Game) {

@@ -251,3 +251,15 @@ test "the minutes have room for a night that keeps one promise and breaks three"
   expect shown.contains("You've kept your word to the Langurs")
   expect shown.contains("You've broken your word to the Macaques, Howlers and Tamarins,")
 }
+
+test "with two promises waiting, she's reminded of the one that's due first" {
+  var app = app_for(game_with_three_pledges())
+  press_keys(edit app, "d\rnp")
+  app.screen = :council(:room(1, :macaques))
+  expect check_proposal(edit app)
+    .join(" ")
+    .contains("Howlers are waiting for a room again, by night 31.")
+  expect app.game.pledge_of(:capuchins) == :promised(32)
+  press_keys(edit app, each("\r", "\r\r"))
+  expect right_of_map(screen_of(edit app)[16]) == "♥ Howlers by night 31!"
+}
