@@ -18,6 +18,41 @@ expect reason_for(4, 0, -5).contains("You promised us a room")
 expect reason_for(0, 3, 0).contains("we do owe you")
 expect reason_for(0, 0, 0).contains("Wake us")
 
+fn check_reason(fruit: Int, water: Int, shade: Int, favors: Int, pledge: Int) {
+  said = reason(Ballot {
+    family: :langurs,
+    adults: 5,
+    tastes: Amounts { fruit: 1, water: 2, shade: 3 },
+    before: Amounts { fruit: 9, water: 9, shade: 9 },
+    after: Amounts { fruit: 9 + fruit, water: 9 + water, shade: 9 + shade },
+    favors,
+    pledge,
+  })
+
+  gains = [fruit, 2 * water, 3 * shade]
+  (gain, owed) = (gains.sum(), favors + pledge)
+  expect said.contains("proposed it ourselves") == (gain > 0 and gain + owed > 0)
+  expect said.contains("we do owe you") == (gain == 0 and owed > 0)
+  expect said.contains("we owe you more than that") == (0 < -gain < owed)
+  expect said.contains("You promised us a room") == (0 <= gain < -owed)
+  expect said.contains("but not that much") == (0 < owed < -gain)
+  expect said.contains("Hands off") == (gain < 0 and owed <= 0)
+  expect said.contains("Wake us") == (gain == 0 and owed == 0)
+  expect said.contains("exactly even") == (gain != 0 and gain == -owed)
+  if ["fruit", "water", "shade"].find_where(name => said.contains(name)) is some(named) {
+    expect gains[named] == if gain > 0 { gains.max() } else { gains.min() }
+  }
+}
+
+test "what a family says about its vote is true" {
+  (favors, pledge) = (each(0, 3, 5, 7), each(-5, 0, 5))
+  for fruit in -3..=3 {
+    for water in -3..=3 {
+      for shade in -3..=3 { check_reason(fruit, water, shade, favors, pledge) }
+    }
+  }
+}
+
 test "a broken promise is news once" {
   var game = Game.new(samples.sample_setup())
   _ = game.collect_pledge()

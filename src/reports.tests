@@ -263,3 +263,19 @@ test "with two promises waiting, she's reminded of the one that's due first" {
   press_keys(edit app, each("\r", "\r\r"))
   expect right_of_map(screen_of(edit app)[16]) == "♥ Howlers by night 31!"
 }
+
+test "no forecast gives away the wishes of a family that she hasn't met" (seed: u32) {
+  var rng = random.new(seed)
+  setup = samples.disorderly_setup(edit rng)
+  var app = app_for(Game.new(setup)), altered = copy setup
+  for at, wishes in samples.disorderly_setup(edit rng).wishes {
+    if not app.game.relations[at].is_met { altered.wishes[at] = wishes }
+  }
+
+  var twin = app_for(Game.new(altered))
+  for key in "\rw1w2a3a4s5s1d2d3d4d5".chars {
+    press_keys(edit app, "{key}")
+    press_keys(edit twin, "{key}")
+    expect screen_of(edit app) == screen_of(edit twin)
+  }
+}
