@@ -10,6 +10,7 @@ import ./grid { Room }
 import ./model { Reckoning, Refusal, Sitting }
 import ./palace { Motion }
 import ./samples
+import ./seats { Seats }
 import ./story
 import ./view
 
@@ -210,9 +211,12 @@ test "those councils show every kind of result" {
 test "the throne room's door shows its two thirds" {
   var setup = samples.sample_setup()
   setup.palace = setup.palace.after(:open(11, 12))
+  (ayes, verdict) = each((16, "DEFEATED"), (17, "CARRIED"))
+  setup.seats = Seats.new([ayes, 22 - ayes, 1, 1, 1])
   var app = app_for(Game.new(setup))
-  press_keys(edit app, "wddd\rnw\rw")
-  expect check_proposal(edit app).count(row => row.contains("17 needed")) == 2
+  press_keys(edit app, "1wddd\rnw\rw")
+  shown = check_proposal(edit app).join(" ")
+  expect shown.count("17 needed: {ayes} aye") == 2 and shown.contains(verdict)
 }
 
 // The Macaques, the Howlers and the Tamarins each hold a room that they want, and all pledge on one
