@@ -21,6 +21,8 @@ pub fn win(edit game: Game, way: [Room]) {
 
   for at in 1..way.size {
     invariant is_way_in(game.palace, way)
+
+    // Buying a door never shuts one that she has already passed.
     invariant every i in 1..at { game.palace.is_open(way[i - 1], way[i]) }
 
     if not game.palace.is_open(way[at - 1], way[at]) {
@@ -77,19 +79,13 @@ fn buy_door(edit game: Game, near: Room, far: Room) {
   proved require game.palace.between(near, far) is :shut_door
   claim succeeds and is_enacted(:open(near, far), (old game).palace, game.palace)
 
-  prove every palace: Palace { route.is_connected(palace, courtyard, courtyard) } by {
-    route.route_connects(palace, [courtyard], courtyard, courtyard)
-  }
-
   ballots = game.forecast(:open(near, far)).ballots
   loser = ballots.min_by(ballot => ballot.gain()) else fail Stuck {}
 
   // This is enough even for a family to which she has broken her word.
   earn_favors(edit game, pledge_favors + 1 - loser.gain())
   minutes = game.propose(:open(near, far))
-  prove every i in 0..family_count { minutes.vote.ballots[i].family == ballots[i].family }
   prove every i in 0..family_count { minutes.vote.ballots[i].stance() is :aye }
-  prove every i in 0..family_count { minutes.vote.ballots[i].adults > 0 }
   proof vote.carries_if_unanimous(minutes.vote)
 }
 
@@ -99,7 +95,6 @@ fn earn_favors(edit game: Game, wanted: Int) {
   claim every family: Family { game.relation(family).favors >= wanted }
 
   for earned in 0..wanted {
-    invariant game.position == courtyard and has_lost_no_ground(old game, game)
     invariant every family: Family { game.relation(family).favors >= earned }
 
     court_every_speaker(edit game)
@@ -114,7 +109,6 @@ fn court_every_speaker(edit game: Game) {
   }
 
   for days in 0..family_count {
-    invariant game.position == courtyard and has_lost_no_ground(old game, game)
     invariant game.day == (old game).day + days
     invariant every family: Family {
       has_spoken = (Int(family) - (old game).day).floor_mod(family_count) < days

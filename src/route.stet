@@ -100,7 +100,6 @@ pub proof fn can_step_back(palace: Palace, from: Room, next: Room, to: Room) {
 
   claim is_connected(palace, next, to)
 
-  prove palace.is_open(next, from)
   prove every walk: Walk {
     if leads(palace, walk.rooms, from, to) { is_connected(palace, next, to) }
   } by {

@@ -88,7 +88,6 @@ fn is_one_building(palace: Palace) -> Bool {
   }
 
   prove grid.all_rooms()[throne_room] == throne_room
-  prove if route.find(opened, courtyard, throne_room) is some(way) { is_way_in(palace, way) }
   grid.all_rooms().all(room => route.find(opened, courtyard, room) is not none)
     and grid.all_rooms().count(room => route.find(palace, courtyard, room) is not none)
       == ward_sizes[0]
