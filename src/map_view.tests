@@ -1,3 +1,5 @@
+import random
+import ./model
 import ./samples
 
 fn drawn(highlighted: Family?) -> Text {
@@ -43,4 +45,37 @@ test "the throne room fades with the other rooms that a family can't reach" {
   draw(edit page, Game.new(samples.sample_setup()), :langurs)
   expect style_of(page, "Cistern") == ink.faint and style_of(page, "Baths") != ink.faint
   expect style_of(page, "Throne") == ink.faint
+}
+
+fn check_names(game: Game, highlighted: Family?) {
+  var page = ink.blank_page()
+  draw(edit page, game, highlighted)
+  for room in grid.all_rooms() {
+    chamber = game.palace.rooms[room]
+    shown = style_of(page, chamber.place.title)
+    expect (shown is not none) == (game.map[room] is not :unknown or room == throne_room)
+    style = shown else continue
+    is_bright = highlighted.map(family => model.forages_in(game.palace, family, room)) else true
+
+    // Without colors, only the bold type tells a bright room from a faded one.
+    expect style.bold == is_bright and (style == ink.faint) == not is_bright
+    if is_bright {
+      expect Family.all.first_where(family => ink.of_family(family).color == style.color)
+        == chamber.holder
+    }
+  }
+}
+
+test "a room's name has its holder's color, and fades just where the family doesn't forage" (
+  seed: u32,
+) {
+  var rng = random.new(seed)
+  var game = Game.new(samples.disorderly_setup(edit rng))
+  for _ in 0..rng.below(10) {
+    samples.wander(edit game, edit rng)
+    game.sleep()
+  }
+
+  check_names(game, none)
+  for family in Family.all { check_names(game, family) }
 }

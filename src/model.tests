@@ -50,6 +50,10 @@ fn range(plan: Plan, family: Family) -> Set<Int> {
   spread(plan, held, 2)
 }
 
+pub fn forages_in(palace: Palace, family: Family, room: Room) -> Bool {
+  range(plan_of(palace), family).has(room)
+}
+
 fn listed(amounts: Amounts) -> List<Int> { [amounts.fruit, amounts.water, amounts.shade] }
 
 fn takings(game: Game, plan: Plan, family: Family) -> List<Int> {
