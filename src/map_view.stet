@@ -93,14 +93,14 @@ fn draw_room(edit page: Frame, game: Game, room: Room, highlighted: Family?) {
   chamber = game.palace.rooms[room]
   title = chamber.place.title
   title_column = x + (room_width + 1 - title.size) / 2
-  if game.map[room] is :unknown {
-    // The throne room's dome can be seen from anywhere.
-    if room == throne_room { page.put(title_column, y + 1, title, ink.bold(ink.gold)) }
-    return page.put(x + 5, y + 2, "?", ink.faint)
+  is_faded = highlighted is some(family) and not forage.reaches(game.palace, family, room)
+
+  // The throne room's dome can be seen from anywhere.
+  if game.map[room] is not :unknown or room == throne_room {
+    page.put(title_column, y + 1, title, faded_if(is_faded, title_style(room, chamber.holder)))
   }
 
-  is_faded = highlighted is some(family) and not forage.reaches(game.palace, family, room)
-  page.put(title_column, y + 1, title, faded_if(is_faded, title_style(room, chamber.holder)))
+  if game.map[room] is :unknown { return page.put(x + 5, y + 2, "?", ink.faint) }
 
   yields = Resource.all.filter(resource => chamber.yield.get(resource) > 0)
   for index, resource in yields {
