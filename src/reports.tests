@@ -268,6 +268,37 @@ test "with two promises waiting, she's reminded of the one that's due first" {
   expect right_of_map(screen_of(edit app)[16]) == "♥ Howlers by night 31!"
 }
 
+fn words_on_screen(edit app: App) -> Text { squeezed(screen_of(edit app).join(" ")) }
+
+test "a family that already has its room warns her that its pledge can turn against her" {
+  var setup = samples.sample_setup()
+  setup.wishes[Int(Family.langurs)].wanted_rooms = [11]
+  var app = app_for(Game.new(setup))
+  press_keys(edit app, "p")
+  expect words_on_screen(edit app).contains("after night 3, they'll count 5 against you.")
+}
+
+test "the ending doesn't deny that she delivered a room, if she then took it back" {
+  var app = app_for(game_with_three_pledges())
+  for holder in [Family.langurs, :tamarins] {
+    expect app.game.propose(:grant(12, holder)).vote.is_carried()
+  }
+
+  app.screen = :ending
+  shown = words_on_screen(edit app)
+  expect shown.contains("The Langurs") and not shown.contains("never got")
+}
+
+test "the rules page allows for a room that's taken back, and so for two promises waiting" {
+  var app = app_for(game_with_three_pledges())
+  press_keys(edit app, "d\rnp")
+  _ = app.game.propose(:grant(1, :macaques))
+  expect Family.all.count(family => app.game.pledge_of(family) is :promised(_)) == 2
+  press_keys(edit app, "?")
+  rules = words_on_screen(edit app)
+  expect not rules.contains("Only one promise") and rules.contains("you owe it one again")
+}
+
 test "no forecast gives away the wishes of a family that she hasn't met" (seed: u32) {
   var rng = random.new(seed)
   setup = samples.disorderly_setup(edit rng)
