@@ -162,11 +162,11 @@ fn check_proposal(edit app: App) -> List<Text> {
   before + after
 }
 
-fn app_for(take game: Game) -> App {
+pub fn app_for(take game: Game) -> App {
   App { ..App.new(Challenge { number: 0, start: game, record: 10 }), cover: none }
 }
 
-fn press_keys(edit app: App, keys: Str) {
+pub fn press_keys(edit app: App, keys: Str) {
   for key in keys.chars {
     app.press(if key == '\r' { :enter } else { :char(key) })
   }
@@ -268,7 +268,7 @@ test "with two promises waiting, she's reminded of the one that's due first" {
   expect right_of_map(screen_of(edit app)[16]) == "♥ Howlers by night 31!"
 }
 
-fn words_on_screen(edit app: App) -> Text { squeezed(screen_of(edit app).join(" ")) }
+pub fn words_on_screen(edit app: App) -> Text { squeezed(screen_of(edit app).join(" ")) }
 
 test "a family that already has its room warns her that its pledge can turn against her" {
   var setup = samples.sample_setup()
