@@ -66,8 +66,9 @@ const day_rules = """
 
   PLEDGES  Press p to promise a family one of its ♥ rooms within {nights_to_keep_promise} nights. It
   pledges {pledge_favors} favors to every motion from now on, and these never run out. But if
-  you're late, it counts {pledge_favors} against you until you deliver. Only one promise can
-  be waiting at a time.
+  you're late, it counts {pledge_favors} against you until you deliver. If it's later left
+  with no ♥ room, you owe it one again. While a promise is waiting, only a
+  family that already has a ♥ room will pledge.
   """
 
 const dusk_rules = """
@@ -142,7 +143,9 @@ fn legacy(game: Game) -> List<Text> {
 
   unkept = Family.all.filter(family => game.pledge_of(family) is :promised(_) | :broken)
   if not unkept.is_empty() {
-    lines.push("The {story.names(unkept)} never got what you promised. You leave by a window.")
+    lines.push(
+      "The {story.names(unkept)} are left without the room you promised. You leave by a window."
+    )
   }
 
   lines

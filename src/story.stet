@@ -79,8 +79,11 @@ pub fn gift_given(game: Game, family: Family, gift: Gift) -> Text {
 
 pub fn pledge_collected(game: Game, family: Family) -> Text {
   offer = "The {family.title} pledge {pledge_favors} favors to every motion of yours"
-  :promised(last_night) =
-    game.pledge_of(family) else return "{offer}, since they already have a room that they wanted."
+  last_night = game.promise_deadline()
+  if game.holds_wanted_room(family) {
+    return "{offer}, since they already have a room that they wanted. "
+      + "If they're without one after night {last_night}, they'll count {pledge_favors} against you."
+  }
 
   "{offer}. In return, you promise to win them {wanted_rooms(game, family)} by night {last_night}. "
     + "If you fail, they'll count {pledge_favors} against you."

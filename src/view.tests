@@ -112,7 +112,7 @@ test "walking into the throne room ends the game, and she can play again" {
   var app = App.new(Challenge { number: u32.max_value(), start: Game.new(setup), record: 10 })
   ending = play(edit app, "\rpwddd\rn\rnwwss")
   expect ending.contains("in 2 nights") and ending.contains("have to lie down")
-  expect ending.contains("The Langurs never got what you promised.")
+  expect ending.contains("The Langurs are left without the room you promised.")
 
   (key, title) = each(("r", "This is palace 4294967295."), ("n", "This is palace 0."))
   expect play(edit app, key).contains(title) and app.game.day == 1
