@@ -7,6 +7,7 @@ import ./game { Game }
 import ./grid
 import ./reports { app_for, press_keys, words_on_screen }
 import ./ruins
+import ./samples
 import ./seats { Seats }
 import ./story
 
@@ -143,4 +144,26 @@ test "those games have every kind of news" {
     "broken your word",
   ]
   expect news.filter(words => not shown.any(screen => screen.contains(words))) == []
+}
+
+// No more than three can break on a night that she passes: one new promise, and one for each room
+// that she has taken back on the two nights since.
+test "the dawn has room for three broken promises, a gift and a stranger's greeting" {
+  var setup = samples.sample_setup()
+  for room, family in [Family.macaques, :howlers] {
+    setup.palace.rooms[room].holder = family
+    setup.wishes[Int(family)].wanted_rooms = [room]
+  }
+
+  (setup.palace.rooms[12].place, setup.palace.rooms[13].place) = (:lily_pool, :fig_court)
+  setup.wishes[Int(Family.capuchins)].wanted_rooms = [12, 13]
+  setup.wishes[Int(Family.langurs)].tastes = Amounts {}
+  setup.seats = Seats.new([21, 1, 1, 1, 1])
+  var app = app_for(Game.new(setup))
+  press_keys(edit app, "\rnpapdwps")
+  for room in 0..2 { _ = app.game.propose(:grant(room, :tamarins)) }
+  press_keys(edit app, "\rn")
+  expect app.message.starts_with("You've broken your word to the Langurs, Macaques and Howlers,")
+  expect app.message.contains("You pick up a") and app.message.ends_with("would love a ribbon.")
+  expect words_on_screen(edit app).contains("{app.message} ←↑↓→ walk")
 }
