@@ -71,8 +71,10 @@ pub fn App.press(edit self, key: Key) {
     has_held_vote(key, old self, self) and shows_enactment(old self, self)
   }
 
-  claim if @screen is :minutes(_, _) and @screen != old @screen {
+  // New minutes are always of that motion, and if they say that it carried, it has taken effect.
+  claim if @screen is :minutes(minutes, _) and @screen != old @screen {
     has_held_vote(key, old self, self)
+      and if minutes.vote.is_carried() { shows_enactment(old self, self) }
   }
 
   if key is :char('q') { return @ask_to_leave() }
@@ -135,6 +137,11 @@ fn App.press_at_council(edit self, key: Key, drafted: Draft) {
 
 fn App.propose(edit self, motion: Motion) {
   claim @game.palace == (old @game).palace or shows_enactment(old self, self)
+  claim if @screen != old @screen
+      and @screen is :minutes(minutes, _)
+      and minutes.vote.is_carried() {
+    shows_enactment(old self, self)
+  }
 
   before = copy @game
 
