@@ -1,6 +1,6 @@
 // Passes keys to the app, and draws its page in the middle of the terminal.
 import extra/term_ui as ui
-import extra/tui { Frame }
+import extra/tui { Event, Frame, Key }
 import ./app { App }
 import ./council_view
 import ./day_view
@@ -10,13 +10,23 @@ import ./vote_view
 
 pub fn show(edit app: App) {
   ui.intercept_keys(event => {
-    :key(key, :plain) = event else return false
+    key = key_of(event) else return false
     app.press(key)
     if app.has_quit { ui.quit() }
     true
   })
 
   ui.canvas((edit frame) => draw(edit frame, app))
+}
+
+// The keypad's Enter can send a line feed, which is the same byte as Ctrl-J.
+fn key_of(event: Event) -> Key? {
+  match event {
+    :key(:char('j'), :ctrl) => :enter
+    :key(:char(char), :plain) => :char(char.lower_ascii())
+    :key(key, :plain) => key
+    else => none
+  }
 }
 
 fn draw(edit frame: Frame, app: App) {

@@ -118,6 +118,44 @@ test "walking into the throne room ends the game, and she can play again" {
   expect play(edit app, key).contains(title) and app.game.day == 1
 }
 
+test "she can play with Caps Lock on, and with the keypad's Enter" {
+  var app = App.new(Challenge.new(1))
+  day = play(edit app, "\rWP")
+  expect app.game.palace.rooms[app.game.position].place is :cloister
+  expect day.contains("8 hours until dusk") and day.contains("♥ Capuchins by night 3!")
+  expect play(edit app, "\n").contains("Parliament is in session")
+  expect play(edit app, "Q").contains("L E A V E") and not app.has_quit
+  _ = play(edit app, "Y")
+  expect app.has_quit
+}
+
+fn after_keys(take app: App, keys: Str) -> App {
+  _ = play(edit app, keys)
+  app
+}
+
+fn app_on_each_screen() -> List<App> {
+  var apps = ["", "?", "?\r", "dq", "w\r", "w\r\t\r"].map(keys => after_keys(sample_app(), keys))
+  apps.push(App { ..sample_app(), cover: :title })
+  apps.push(App { ..sample_app(), screen: :ending })
+  apps
+}
+
+test "on every screen, a capital is its small letter and a line feed is Enter" {
+  for app in app_on_each_screen() {
+    expect after_keys(app, "\n") == after_keys(app, "\r")
+    for letter in "abcdefghijklmnopqrstuvwxyz".chars {
+      expect after_keys(app, "{letter}".upper_ascii()) == after_keys(app, "{letter}")
+    }
+  }
+}
+
+test "other control keys, and capitals outside A to Z, do nothing" {
+  for app in app_on_each_screen() {
+    for key in ["\x01", "\x0b", "\x0e", "\x10", "\x11", "Ä"] { expect after_keys(app, key) == app }
+  }
+}
+
 test "a hint says what she could do here" {
   expect screen_after("").contains("off your mirror. Press 1 to give it.")
   expect screen_after("d").contains("if you'll win them a ♥ room by night 3.")
