@@ -4,6 +4,9 @@ part of game
 // Why the Speaker won't hear a motion, even though the palace could be changed that way.
 pub type Ruling = not_on_her_map | shuts_her_away
 
+// What a motion would do to a promise that she has kept.
+pub type Warning = owed_again(Family, last_night: Int) | broken(Family)
+
 // The record of one council.
 pub data Minutes { night: Int, vote: Vote, defection: Defection? = none }
 
@@ -97,6 +100,18 @@ pub fn Game.forecast(self, motion: Motion) -> Vote {
 
   changed = @admit(motion)
   Vote { motion, ballots: Family.all.map(family => @ballot(family, changed)) }
+}
+
+// Warns of a motion that's in order, and would take the last wanted room from a family that has
+// pledged. A motion takes at most one room, so there's at most one such family.
+pub fn Game.warning_for(self, motion: Motion) -> Warning? {
+  :grant(room, _) = motion else return none
+  family = try @palace.rooms[room].holder
+  last_night = try @relation(family).promised_by
+  changed = @admit(motion) catch _ { return none }
+  wanted = @wishes_of(family).wanted_rooms
+  if not wanted.has(room) or wanted.any(each => changed.is_held_by(each, family)) { return none }
+  if @day < last_night { :owed_again(family, last_night) } else { :broken(family) }
 }
 
 // Puts a motion to the vote and ends the day, or fails as `forecast` does.

@@ -69,6 +69,9 @@ fn draw_forecast(edit page: Frame, game: Game, motion: Motion) {
 
   vote_view.draw_seats(edit page, below + 3, vote, ballot => known_leaning(game, ballot))
   for ballot in vote.ballots { draw_leaning(edit page, ballot, known_leaning(game, ballot)) }
+  if game.warning_for(motion) is some(warning) {
+    ink.put_prose(edit page, below + 4, debate.warning_text(warning), ink.bad)
+  }
 }
 
 fn known_leaning(game: Game, ballot: Ballot) -> Leaning {

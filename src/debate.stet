@@ -1,6 +1,6 @@
 // What the game tells the player at the council.
 import ./family { Family, Resource }
-import ./game { Game, Minutes, Ruling, pledge_favors }
+import ./game { Game, Minutes, Ruling, Warning, pledge_favors }
 import ./palace { Motion, Objection }
 import ./story { room_name }
 import ./vote { Ballot }
@@ -23,6 +23,15 @@ pub table objection_text(objection: Objection) -> Str {
 pub table ruling_text(ruling: Ruling) -> Str {
   :not_on_her_map => "you can only speak of what's on your map."
   :shuts_her_away => "it would shut your camp away from the Courtyard."
+}
+
+pub fn warning_text(warning: Warning) -> Text {
+  match warning {
+    :owed_again(family, night) =>
+      "If this carries, you'll owe the {family.title} a ♥ room again, by night {night}."
+    :broken(family) =>
+      "If this carries, you'll break your word to the {family.title}: {pledge_favors} against you."
+  }
 }
 
 // Says in a sentence what decided a family's vote.

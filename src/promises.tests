@@ -4,7 +4,8 @@ import random { Rng }
 import ./app { App }
 import ./family { Amounts, Family }
 import ./game { Game }
-import ./grid
+import ./grid { Room }
+import ./model
 import ./reports { app_for, press_keys, words_on_screen }
 import ./ruins
 import ./samples
@@ -59,13 +60,35 @@ fn check_pledge(edit app: App, edit diary: Diary) -> Text {
   shown
 }
 
-// Gives a room to a family that wants it, or to another, or passes the night.
-fn spend_night(edit app: App, edit rng: Rng) {
+fn check_warning(shown: Str, diary: Diary, game: Game, room: Room, recipient: Family) {
+  var warnings = List<Text>()
+  for family, deadline in diary.deadlines {
+    held = game.wishes_of(family).wanted_rooms.filter(each => game.palace.is_held_by(each, family))
+    if held != [room] or model.refusal_of(game, :grant(room, recipient)) is not none { continue }
+    warnings.push(
+      if deadline > game.day {
+        "you'll owe the {family.title} a ♥ room again, by night {deadline}."
+      } else {
+        "you'll break your word to the {family.title}: 5 against you."
+      }
+    )
+  }
+
+  expect shown.count("If this carries") == warnings.size
+  expect warnings.all(warning => shown.contains("If this carries, {warning} ←↑↓→ point"))
+}
+
+// Gives a room to a family that wants it, or to another, or passes the night. Returns the forecast.
+fn spend_night(edit app: App, diary: Diary, edit rng: Rng) -> Text {
   suitor = Family.all[rng.between(1, 4)]
   room = rng.choice(app.game.wishes_of(suitor).wanted_rooms) else panic("each wants a room")
-  app.screen = :council(:room(room, if rng.chance(0.6) { suitor } else { Family.langurs }))
+  recipient = if rng.chance(0.6) { suitor } else { Family.langurs }
+  app.screen = :council(:room(room, recipient))
+  forecast = words_on_screen(edit app)
+  check_warning(forecast, diary, app.game, room, recipient)
   if rng.chance(0.8) { app.press(:enter) }
   if app.screen is :council(_) { press_keys(edit app, "n") }
+  forecast
 }
 
 fn check_news(shown: Str, diary: Diary, dusk: Game, dawn: Game) {
@@ -103,7 +126,7 @@ fn check_ending(take app: App, diary: Diary) {
   }
 }
 
-// Returns what was on the screen after each pledge and each night.
+// Returns what was on the screen after each pledge, and before and after each night.
 fn check_promises(seed: u32) -> List<Text> {
   var rng = random.new(seed), diary = Diary {}
   var app = app_for(pliant_game(edit rng))
@@ -116,7 +139,7 @@ fn check_promises(seed: u32) -> List<Text> {
 
     dusk = copy app.game
     diary.ever_delivered.extend(Family.all.filter(each => diary.standing(dusk, each) is :kept))
-    spend_night(edit app, edit rng)
+    shown.push(spend_night(edit app, diary, edit rng))
     report = words_on_screen(edit app)
     check_news(report, diary, dusk, app.game)
     check_ending(app, diary)
@@ -142,6 +165,8 @@ test "those games have every kind of news" {
     "kept your word",
     "waiting for a room again",
     "broken your word",
+    "you'll owe",
+    "you'll break your word",
   ]
   expect news.filter(words => not shown.any(screen => screen.contains(words))) == []
 }

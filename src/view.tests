@@ -156,6 +156,59 @@ test "other control keys, and capitals outside A to Z, do nothing" {
   }
 }
 
+// She has promised the Howlers a room by night 3, and won them the Gallery on night 1.
+fn app_with_promise_kept() -> App { after_keys(App.new(Challenge.new(9)), "\rwp3\rdd3\r\r") }
+
+test "before its deadline, the forecast warns that a promise would be waiting again" {
+  var app = app_with_promise_kept()
+  screen = play(edit app, "sp\rddw4")
+  expect screen.contains("Night 2") and screen.contains("Give the Gallery to the Tamarins.")
+  expect screen.contains("11 aye 9 unknown 5 abstain")
+  expect screen.contains("If this carries, you'll owe the Howlers a ♥ room again, by night 3.")
+  expect screen.contains("♥ Macaques by night 4!") and screen.contains("Enter propose")
+
+  refused = play(edit app, "3")
+  expect refused.contains("Out of order") and not refused.contains("If this carries")
+}
+
+test "from its deadline on, the forecast warns that a promise would be broken" {
+  var app = app_with_promise_kept()
+  night = each(3, 4, 9)
+  screen = play(edit app, "sp{"\rn".repeat(night - 2)}\rddw4")
+  expect screen.contains("Night {night}") and screen.contains("Give the Gallery to the Tamarins.")
+  expect screen.contains("If this carries, you'll break your word to the Howlers: 5 against you.")
+}
+
+test "there's no warning about a room that its holder doesn't want" {
+  var app = app_with_promise_kept()
+  screen = play(edit app, "sp\raa4")
+  expect screen.contains("Give the Cloister to the Tamarins.") and screen.contains("13 needed")
+  expect not screen.contains("If this carries")
+}
+
+test "there's no warning about a family that hasn't pledged" {
+  var app = App.new(Challenge.new(9))
+  screen = play(edit app, "\rw3\rdd3\r\r\rdd4")
+  expect app.game.holds_wanted_room(:howlers)
+  expect screen.contains("Give the Gallery to the Tamarins.") and screen.contains("13 needed")
+  expect not screen.contains("If this carries")
+}
+
+test "there's no warning if the family would keep another wanted room, or can't lose this one" {
+  (second_room, forecast, is_warned) = each<(Int?, Str, Bool)>(
+    (0, "13 needed", true),
+    (12, "13 needed", false),
+    (none, "Out of order", false),
+  )
+  var setup = samples.sample_setup()
+  setup.wishes[0].wanted_rooms = [11, 12]
+  if second_room is some(room) { setup.palace.rooms[room].holder = :langurs }
+  var app = App.new(Challenge { number: 7, start: Game.new(setup), record: 10 })
+  screen = play(edit app, "\rpw\r2")
+  expect screen.contains("Give the Orchard to the Macaques.") and screen.contains(forecast)
+  expect screen.contains("If this carries") == is_warned
+}
+
 test "a hint says what she could do here" {
   expect screen_after("").contains("off your mirror. Press 1 to give it.")
   expect screen_after("d").contains("if you'll win them a ♥ room by night 3.")
