@@ -15,11 +15,19 @@ pub type Screen = day | council(Draft) | minutes(Minutes, news: List<Text>) | en
 // A page that covers the screen until it's dismissed.
 pub type Cover = title | rules(Chapter) | leaving
 
+// A vote and its news of promises, as they were shown on their night.
+pub data Report { minutes: Minutes, news: List<Text> }
+
+// What she sees while she's reading the minutes: one of the reports, or that there are none.
+pub type Reading = report(index: Int) | no_vote_yet
+
 pub data App {
   challenge: Challenge,
   game: Game,
   screen: Screen = :day,
+  reading: Reading? = none,  // lies over the screen, and under any cover
   cover: Cover? = :title,
+  reports: Frozen<List<Report>> = Frozen.of([]),  // frozen, since the App is copied at every key
   message: Text,
   highlighted: Family? = none,
   has_quit: Bool = false,
@@ -50,6 +58,7 @@ fn numbered<T: Copy>(key: Key, items: [T]) -> T? {
 spec fn has_held_vote(key: Key, before: App, after: App) -> Bool {
   key is :enter
     and before.cover is none
+    and before.reading is none
     and before.screen is :council(drafted)
     and drafted.motion(before.game) is some(motion)
     and before.game.forecast(motion) returns forecast
@@ -84,6 +93,8 @@ pub fn App.press(edit self, key: Key) {
   }
 
   if @cover is some(cover) { return @press_on_cover(key, cover) }
+  if @reading is some(reading) { return @press_while_reading(key, reading) }
+  if key is :char('m') and @screen is :day | :council(_) { return @read_minutes() }
   match @screen {
     :day => @press_by_day(key)
     :council(drafted) => @press_at_council(key, drafted)
@@ -103,6 +114,17 @@ fn App.press_on_cover(edit self, key: Key, cover: Cover) {
   if key is :enter | :char(' ') {
     @cover = if cover is :rules(:by_day) { :rules(:at_dusk) } else { none }
   }
+}
+
+fn App.read_minutes(edit self) {
+  @reading = if @reports.is_empty() { :no_vote_yet } else { :report(@reports.size - 1) }
+}
+
+fn App.press_while_reading(edit self, key: Key, reading: Reading) {
+  if key is :enter | :escape | :char('m') { @reading = none }
+  :report(index) = reading else return
+  if direction_of(key) == :west and index > 0 { @reading = :report(index - 1) }
+  if direction_of(key) == :east and index < @reports.size - 1 { @reading = :report(index + 1) }
 }
 
 fn App.press_at_ending(edit self, key: Key) {
@@ -147,7 +169,9 @@ fn App.propose(edit self, motion: Motion) {
 
   // If the motion is out of order, the council's screen already says why.
   minutes = @game.propose(motion) catch _ { return }
-  @screen = :minutes(minutes, debate.promise_news(before, @game))
+  news = debate.promise_news(before, @game)
+  @reports.edit_value(reports => reports.push(Report { minutes, news }))
+  @screen = :minutes(minutes, news)
   @message = story.dawn(before, @game, [])
 }
 

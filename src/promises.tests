@@ -6,13 +6,17 @@ import ./family { Amounts, Family }
 import ./game { Game }
 import ./grid { Room }
 import ./model
-import ./reports { app_for, press_keys, words_on_screen }
+import ./reports { app_for, press_keys, screen_of, words_on_screen }
 import ./ruins
 import ./samples
 import ./seats { Seats }
 import ./story
 
-data Diary { deadlines: Map<Family, Int> = Map(), ever_delivered: Set<Family> = Set() }
+data Diary {
+  deadlines: Map<Family, Int> = Map(),
+  ever_delivered: Set<Family> = Set(),
+  minutes: List<Text> = [],  // each page as she saw it on its night
+}
 
 type Standing = unasked | waiting(Int) | kept | broken
 
@@ -126,6 +130,24 @@ fn check_ending(take app: App, diary: Diary) {
   }
 }
 
+fn page_without_keys(edit app: App) -> Text { screen_of(edit app)[..23].join("\n") }
+
+// Reads back to the first vote and on to the latest, with keys between that would otherwise play.
+fn check_old_minutes(before: App, diary: Diary) {
+  var app = copy before
+  press_keys(edit app, "m")
+  expect words_on_screen(edit app).contains("No vote has been held") == diary.minutes.is_empty()
+  for page in reverse diary.minutes {
+    expect page_without_keys(edit app) == page
+    press_keys(edit app, "ws12345pfn a")
+  }
+
+  press_keys(edit app, "d".repeat(diary.minutes.size))
+  if diary.minutes.last() is some(latest) { expect page_without_keys(edit app) == latest }
+  app.press(:enter)
+  expect app == before
+}
+
 // Returns what was on the screen after each pledge, and before and after each night.
 fn check_promises(seed: u32) -> List<Text> {
   var rng = random.new(seed), diary = Diary {}
@@ -144,7 +166,9 @@ fn check_promises(seed: u32) -> List<Text> {
     check_news(report, diary, dusk, app.game)
     check_ending(app, diary)
     shown.push(report)
+    if app.screen is :minutes(_, _) { diary.minutes.push(page_without_keys(edit app)) }
     app.screen = :day
+    check_old_minutes(app, diary)
   }
 
   shown

@@ -14,7 +14,7 @@ import ./seats { Seats }
 import ./story
 import ./view
 
-fn screen_of(edit app: App) -> List<Text> {
+pub fn screen_of(edit app: App) -> List<Text> {
   var session = ui.Session.new((80, 24))
   frame = session.render((edit provider) => with ui.View = edit provider { view.show(edit app) })
   frame.text().lines().map(line => "{line}")

@@ -48,13 +48,21 @@ fn page_of(app: App) -> Frame {
     some(:title) => pages.draw_title(edit page, app.challenge)
     some(:rules(chapter)) => pages.draw_rules(edit page, chapter)
     some(:leaving) => pages.draw_leaving(edit page, app.challenge)
-    none => match app.screen {
-      :day => day_view.draw(edit page, app)
-      :council(drafted) => council_view.draw(edit page, app.game, drafted)
-      :minutes(minutes, news) => vote_view.draw_minutes(edit page, app.game, minutes, news)
-      :ending => pages.draw_ending(edit page, app.game, app.challenge)
+    none => match app.reading {
+      some(:report(index)) => vote_view.draw_old_minutes(edit page, app.game, app.reports[index])
+      some(:no_vote_yet) => vote_view.draw_no_minutes(edit page)
+      none => draw_screen(edit page, app)
     }
   }
 
   page
+}
+
+fn draw_screen(edit page: Frame, app: App) {
+  match app.screen {
+    :day => day_view.draw(edit page, app)
+    :council(drafted) => council_view.draw(edit page, app.game, drafted)
+    :minutes(minutes, news) => vote_view.draw_minutes(edit page, app.game, minutes, news)
+    :ending => pages.draw_ending(edit page, app.game, app.challenge)
+  }
 }

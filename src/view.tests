@@ -135,7 +135,10 @@ fn after_keys(take app: App, keys: Str) -> App {
 }
 
 fn app_on_each_screen() -> List<App> {
-  var apps = ["", "?", "?\r", "dq", "w\r", "w\r\t\r"].map(keys => after_keys(sample_app(), keys))
+  three_votes = "w" + "\r\t\r\r".repeat(3)
+  var apps = ["", "?", "?\r", "dq", "w\r", "w\r\t\r", "m", "{three_votes}ma"].map(
+    keys => after_keys(sample_app(), keys)
+  )
   apps.push(App { ..sample_app(), cover: :title })
   apps.push(App { ..sample_app(), screen: :ending })
   apps
@@ -209,6 +212,63 @@ test "there's no warning if the family would keep another wanted room, or can't 
   expect screen.contains("If this carries") == is_warned
 }
 
+fn above_keys(screen: Str) -> Text { screen.lines()[..23].join("\n") }
+
+test "m opens the latest minutes, and she can turn to the others" {
+  var app = app_with_promise_kept()
+  tonight = play(edit app, "sp\rn\rddw4\r")
+  latest = play(edit app, "\rm")
+  expect above_keys(latest) == above_keys(tonight)
+  expect latest.contains("Night 3   CARRIED") and latest.contains("16 aye 9 abstain")
+  expect latest.contains("You've broken your word to the Howlers, who now count 5 against you.")
+  expect latest.lines()[23].trim() == "← earlier  → later  Enter/Esc/m back"
+
+  (left, right) = each(("a", "d"), ("h", "l"), ("\x1b[D", "\x1b[C"))
+  first = play(edit app, left)
+  expect first.contains("Night 1   CARRIED") and first.contains("15 aye 5 abstain 5 nay")
+  expect first.lines()[11].starts_with(" Howlers") and first.contains("+5    +17\n  4 AYE")
+  expect first.contains("You've kept your word to the Howlers, so their pledge stands.")
+  expect play(edit app, left) == first
+  expect play(edit app, right.repeat(2)) == latest
+
+  day = play(edit app, "\x1b")
+  expect day.contains("Day 4") and day.contains("10 hours until dusk")
+}
+
+test "closing the minutes leaves her motion drafted, and holds no vote on it" {
+  council = after_keys(app_with_promise_kept(), "sp\rddw4")
+  var app = copy council
+  expect play(edit app, "m").contains("Night 1   CARRIED")
+  screen = play(edit app, each("\r", "\x1b", "m"))
+  expect screen.contains("Night 2  Parliament is in session")
+  expect screen.contains("Give the Gallery to the Tamarins.") and app == council
+}
+
+test "there are no minutes until the first vote, even after a passed night or a refused motion" {
+  before = after_keys(App.new(Challenge.new(1)), each("\r", "\r\r", "\r\rn", "\r\r1\r"))
+  var app = copy before
+  expect play(edit app, each("m", "ma", "md")).contains("No vote has been held yet.")
+  expect after_keys(app, each("\r", "\x1b", "m")) == before
+}
+
+test "a new or restarted game has no minutes" {
+  var app = App { ..app_with_promise_kept(), screen: :ending }
+  expect play(edit app, "{each("n", "r")}\rm").contains("No vote has been held yet.")
+}
+
+test "the rules and the question on quitting return to the page that she was reading" {
+  reading = after_keys(app_with_promise_kept(), "sp\rddw4\r\rma")
+  expect after_keys(reading, each("?\r\r", "?d\x1b", "qn", "q\r")) == reading
+}
+
+test "m does nothing on other screens" {
+  for app in app_on_each_screen() {
+    if app.cover is not none or app.screen is :minutes(_, _) | :ending {
+      expect after_keys(app, "m") == app
+    }
+  }
+}
+
 test "a hint says what she could do here" {
   expect screen_after("").contains("off your mirror. Press 1 to give it.")
   expect screen_after("d").contains("if you'll win them a ♥ room by night 3.")
@@ -224,7 +284,7 @@ test "the council's screen reminds her what the families want" {
 test "no keys break a screen, or make a message too long for its place" (number: u32) {
   var app = App.new(Challenge.new(number)), rng = random.new(number)
   keys: List<tui.Key> = [:enter, :enter, :enter, :tab, :escape]
-  letters = "wasdwasd12345pfnq?".char_list().map(letter => tui.Key.char(letter))
+  letters = "wasdwasd12345pfmnq?".char_list().map(letter => tui.Key.char(letter))
   choices = keys + letters
   for step in 0..300 {
     app.press(choices[rng.below(choices.size)])

@@ -1,5 +1,6 @@
 // Draws votes: the row of seats, and the page that explains a result.
 import extra/tui { Frame, Style }
+import ./app { Report }
 import ./debate
 import ./family { Resource }
 import ./game { Game, Minutes }
@@ -43,6 +44,22 @@ const favors_left = 58
 const aftermath_top = table_top + 13
 
 pub fn draw_minutes(edit page: Frame, game: Game, minutes: Minutes, news: [Text]) {
+  draw_result(edit page, game, minutes, news)
+  ink.put_keys(edit page, [("Enter", "sleep until dawn")])
+}
+
+pub fn draw_old_minutes(edit page: Frame, game: Game, report: Report) {
+  draw_result(edit page, game, report.minutes, report.news)
+  ink.put_keys(edit page, [("←", "earlier"), ("→", "later"), ("Enter/Esc/m", "back")])
+}
+
+pub fn draw_no_minutes(edit page: Frame) {
+  ink.put_prose(edit page, 2, "No vote has been held yet.")
+  ink.put_keys(edit page, [("Enter/Esc/m", "back")])
+}
+
+// The game may have moved on since the vote, so it's used only for the names of its rooms.
+fn draw_result(edit page: Frame, game: Game, minutes: Minutes, news: [Text]) {
   vote = minutes.vote
   page.put(1, 0, "Night {minutes.night}  ", ink.bold(ink.plain))
   if vote.is_carried() {
@@ -64,7 +81,6 @@ pub fn draw_minutes(edit page: Frame, game: Game, minutes: Minutes, news: [Text]
   for index, ballot in vote.ballots { draw_ballot(edit page, table_top + 2 + 2 * index, ballot) }
 
   draw_aftermath(edit page, debate.aftermath(minutes) + news)
-  ink.put_keys(edit page, [("Enter", "sleep until dawn")])
 }
 
 // Each sentence starts a row, unless they would then run into the list of keys.
