@@ -37,6 +37,7 @@ pub fn draw(edit page: Frame, app: App) {
     ("1-5", "give"),
     ("p", "pledge"),
     ("f", "foraging"),
+    ("m", "minutes"),
     ("Enter", "council"),
     ("?", "rules"),
     ("q", "quit"),

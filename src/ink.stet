@@ -81,11 +81,13 @@ pub fn put_prose(edit page: Frame, top: Int, text: Str, style: Style = plain) {
   for index, row in wrapped(text, style) { page.put_row(1, top + index, row) }
 }
 
-// Lists keys and what they do, on the page's last row.
+// Lists keys and what they do, on the page's last row. A long list is set closer, so that it fits.
 pub fn put_keys(edit page: Frame, keys: [(Str, Str)]) {
+  spaced_out = keys.map(((key, action)) => "{key} {action}").join("  ")
+  gap = if spaced_out.char_count() < page_columns { "  " } else { " " }
   page.put(0, page_rows - 1, " ", plain)
   for (key, action) in keys {
     page.append(key, gold)
-    page.append(" {action}  ", soft)
+    page.append(" {action}{gap}", soft)
   }
 }

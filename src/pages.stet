@@ -87,6 +87,9 @@ const dusk_rules = """
   AFTERWARD  If the motion carries, a family that your gifts won over has repaid
   them all. And one adult leaves the family that lost most for the one that
   gained most, so each decision changes the next.
+
+  MINUTES  Press m, by day or at the council, to read the minutes of the latest
+  vote again, and ← or → for earlier and later ones. Reading takes no time.
   """
 
 pub fn draw_rules(edit page: Frame, chapter: Chapter) {

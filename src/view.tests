@@ -269,6 +269,13 @@ test "m does nothing on other screens" {
   }
 }
 
+test "the day's keys and the rules mention m, and still fit" {
+  expect screen_after("").lines()[23]
+    == " ←↑↓→ walk 1-5 give p pledge f foraging m minutes Enter council ? rules q quit"
+  rules = screen_after("?\r")
+  expect rules.contains("MINUTES  Press m") and rules.contains("Reading takes no time.\n\n")
+}
+
 test "a hint says what she could do here" {
   expect screen_after("").contains("off your mirror. Press 1 to give it.")
   expect screen_after("d").contains("if you'll win them a ♥ room by night 3.")

@@ -13,6 +13,7 @@ const walkthrough: [(Str, Str)] = [
   ("\rwpdasawswds\rwwddw\r", "Night 3   CARRIED"),
   ("\ra5wddwsd4\raawww\r", "Night 4   CARRIED"),
   ("\rswswaww\rd\r", "You've broken your word to the Capuchins"),
+  ("\nMAAA", "Night 2   CARRIED"),
   ("\rsw1dass3as1\rwwddwwwwddd\r", "Night 6   CARRIED"),
   ("\rwdwwdd", "You finished palace 1 in 6 nights, and the Royal Surveyor took 13."),
 ]
