@@ -102,9 +102,35 @@ pub fn Game.forecast(self, motion: Motion) -> Vote {
   Vote { motion, ballots: Family.all.map(family => @ballot(family, changed)) }
 }
 
+// Says that she has kept her promise to the family, and that the motion would leave it with no room
+// that it wants.
+spec fn would_dispossess(motion: Motion, family: Family, game: Game) -> Bool {
+  is_in_order(motion, game)
+    and game.pledge_of(family) is :kept
+    and game.palace.after(motion) returns changed
+    and every room in game.wishes[Int(family)].wanted_rooms {
+      changed.rooms[room].holder != some(family)
+    }
+}
+
 // Warns of a motion that's in order, and would take the last wanted room from a family that has
 // pledged. A motion takes at most one room, so there's at most one such family.
 pub fn Game.warning_for(self, motion: Motion) -> Warning? {
+  claim every each: Family {
+    would_dispossess(motion, each, self) == match result {
+      some(:owed_again(warned, _)) | some(:broken(warned)) => warned == each
+      none => false
+    }
+  }
+
+  claim if result is some(:owed_again(warned, night)) {
+    @relation(warned).promised_by == some(night) and night > @day
+  }
+
+  claim if result is some(:broken(warned)) {
+    @relation(warned).promised_by is some(night) and night <= @day
+  }
+
   :grant(room, _) = motion else return none
   family = try @palace.rooms[room].holder
   last_night = try @relation(family).promised_by
@@ -112,6 +138,20 @@ pub fn Game.warning_for(self, motion: Motion) -> Warning? {
   wanted = @wishes_of(family).wanted_rooms
   if not wanted.has(room) or wanted.any(each => changed.is_held_by(each, family)) { return none }
   if @day < last_night { :owed_again(family, last_night) } else { :broken(family) }
+}
+
+// Says that the warning names just the promise that was kept at dusk and isn't at dawn, if there is
+// one, and tells what became of it.
+spec fn has_come_true(warning: Warning?, dusk: Game, dawn: Game) -> Bool {
+  every family: Family {
+    was_kept = dusk.pledge_of(family) is :kept
+    match warning {
+      some(:owed_again(warned, night)) if warned == family =>
+        was_kept and dawn.pledge_of(family) == :promised(night)
+      some(:broken(warned)) if warned == family => was_kept and dawn.pledge_of(family) is :broken
+      else => not was_kept or dawn.pledge_of(family) is :kept
+    }
+  }
 }
 
 // Puts a motion to the vote and ends the day, or fails as `forecast` does.
@@ -145,6 +185,11 @@ pub fn Game.propose(edit self, motion: Motion) -> Minutes {
       is_spent = result.vote.ballots[Int(family)].relies_on_favors()
       @relation(family).favors == if is_spent { 0 } else { (old self).relation(family).favors }
     }
+  }
+
+  // No kept promise is undone without a warning, and no warning is a false alarm.
+  claim if succeeds and result.vote.is_carried() {
+    has_come_true((old self).warning_for(motion), old self, self)
   }
 
   var minutes = Minutes { night: @day, vote: @forecast(motion) }
