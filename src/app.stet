@@ -5,7 +5,7 @@ import ./debate
 import ./draft { Draft }
 import ./family { Family, Gift }
 import ./game { Game, Minutes }
-import ./grid { Direction }
+import ./grid { Direction, Room }
 import ./pages { Chapter }
 import ./palace { Motion, is_enacted }
 import ./story
@@ -74,6 +74,21 @@ spec fn shows_enactment(before: App, after: App) -> Bool {
     and is_enacted(minutes.vote.motion, before.game.palace, after.game.palace)
 }
 
+spec fn starts_new_game(key: Key, app: App) -> Bool {
+  key is :char('n') | :char('r')
+    and app.cover is none
+    and app.reading is none
+    and app.screen is :ending
+}
+
+spec fn reads_what_exists(app: App) -> Bool {
+  match app.reading {
+    some(:report(index)) => 0 <= index < app.reports.size
+    some(:no_vote_yet) => app.reports.size == 0
+    none => true
+  }
+}
+
 pub fn App.press(edit self, key: Key) {
   // Until the game ends, no key changes the palace except by the motion that she's pointing at.
   claim if old @screen is not :ending and @game.palace != (old @game).palace {
@@ -85,6 +100,27 @@ pub fn App.press(edit self, key: Key) {
     has_held_vote(key, old self, self)
       and if minutes.vote.is_carried() { shows_enactment(old self, self) }
   }
+
+  // New minutes are kept just as they're shown, and only a new game loses or alters any.
+  claim if starts_new_game(key, old self) {
+    @reports.size == 0
+  } else if @screen is :minutes(minutes, news) and @screen != old @screen {
+    @reports.value == (old @reports).value + [Report { minutes, news }]
+  } else {
+    @reports == old @reports
+  }
+
+  // Old minutes take the names of their rooms from the game, so those mustn't change either.
+  claim starts_new_game(key, old self) or every room: Room {
+    @game.palace.rooms[room].place == (old @game).palace.rooms[room].place
+  }
+
+  // Opening, reading and closing the minutes leave her game and her screen as they were.
+  claim if key is :char('m') or old @reading is not none {
+    identical(self, App { ..old self, reading: @reading, cover: @cover, has_quit: @has_quit })
+  }
+
+  claim if reads_what_exists(old self) { reads_what_exists(self) }
 
   if key is :char('q') { return @ask_to_leave() }
   if key is :char('?') {
