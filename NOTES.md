@@ -7,13 +7,14 @@ None.
 1. No decision shuts me away from the council courtyard.
 2. A family votes for my motion exactly when the fruit, water and shade that it would gain, plus the favors that it owes me, come to more than nothing.
 3. Every adult is counted once, and a motion carries exactly when it has the ayes that it needs. No family loses its last adult or its last room.
-4. The palace changes only when a motion carries, and only in the one way that I proposed.
+4. The palace changes only when a motion carries, and only in the one way that I proposed or that the Speaker announced that dawn.
 5. I walk only through open doors, and only while there's daylight.
-6. What I'm told about a vote, before it and after it, is how it's really counted.
-7. However badly I've played, I can still reach the throne room.
+6. What I'm told about a vote, mine or a Speaker's, before it and after it, is how it's really counted.
+7. However badly I've played, and whatever the Speakers move, I can still reach the throne room.
 8. The forecast warns me exactly when my motion, if carried, would leave a promise that I had kept waiting or broken, and it says truly which.
 9. Old minutes always say what they said on their night.
 10. Reading the minutes changes nothing in my game.
+11. The Speakers bring each door or room to a vote at most once in a game.
 
 ## Other rules
 - She camps where dusk finds her, and a motion that would cut her camp off from the courtyard is out of order.
@@ -21,7 +22,10 @@ None.
 - Nobody may hold the courtyard or the throne room.
 - She can propose only a door of a room that she has been in, or a room that she has seen or been told of.
 - A motion that's out of order doesn't use up the night.
-- A forecast shows only the families that she has met. The explanation afterward shows all five.
+- A forecast shows only the families that she has met, even if a stranger moves the motion. The explanation afterward shows all five.
+- A Speaker's vote on a door uses up that door, for opening and shutting alike, and neither of its rooms. Her own votes use up nothing.
+- The notice stays on the day's screen while she stands where the motion would lapse.
+- If a Speaker's motion gives the room that she camps in to a stranger, she meets that family at dawn, and not before her own council.
 - If she takes back a room that she has delivered, the promise is waiting again until its first deadline, and is broken after that. So several can be waiting, and the screen then reminds her of the one that's due first.
 - The rules and the question on quitting can be opened over old minutes, and closing them returns to the same page.
 - "No vote has been held yet." is a page of its own, which closes as old minutes do.
