@@ -233,4 +233,5 @@ pub fn Game.sleep(edit self) {
   @hours = daylight_hours
   if @loose_gifts[courtyard] is none { @loose_gifts[courtyard] = Gift.all[@day % gift_kinds] }
   @look_around()
+  @agenda = if @speakers_choice() is some(motion) { :notice(motion) } else { :clear }
 }

@@ -1,11 +1,13 @@
 // One expedition into the palace: where the mapmaker is, what she knows, and how she stands with
 // each family. The parts have what she can do.
-part bargaining, council, walking
+part bargaining, council, notice, walking
 
 import ./family { Family, Gift, Wishes, family_count, gift_kinds }
 import ./forage
 import ./grid { Direction, Room, courtyard, room_count, throne_room }
-import ./palace { Motion, Objection, Palace, houses_every_family, is_enacted, objection_to }
+import ./palace {
+  Motion, Objection, Palace, Subject, houses_every_family, is_enacted, objection_to,
+}
 import ./route { has_way_in, is_connected }
 import ./seats { Defection, Seats, follows_fortune }
 import ./vote { Ballot, Vote }
@@ -18,6 +20,7 @@ pub data Setup {
   seats: Seats,
   wishes: [Wishes; family_count],
   loose_gifts: [Gift?; room_count] = [none; room_count],
+  speakers_may_move: Bool = true,  // false for the Royal Surveyor
 }
 
 // How much of a room is on her map. She knows the yield and the holder of a room that she has
@@ -41,6 +44,9 @@ pub type Game {
   pub readonly position: Room = courtyard,
   pub readonly day: Int = 1,
   pub readonly hours: Int = daylight_hours,
+  pub readonly speakers_may_move: Bool,
+  pub readonly agenda: Agenda = :clear,
+  pub readonly unvoted: List<Subject>,  // what no Speaker has brought to a vote yet
 }
   // **The way back.** The mapmaker can always walk to the courtyard through open doors.
   claim is_connected(@palace, @position, courtyard)
@@ -80,6 +86,8 @@ pub fn Game.new(setup: Setup) -> Game {
     seats: setup.seats,
     wishes: setup.wishes,
     loose_gifts: setup.loose_gifts,
+    speakers_may_move: setup.speakers_may_move,
+    unvoted: palace.all_subjects(),
   }
 
   game.look_around()

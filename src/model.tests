@@ -163,6 +163,47 @@ pub fn refusal_of(game: Game, motion: Motion) -> Refusal? {
   }
 }
 
+// The motions that a Speaker would think of, doors and then rooms, each in reading order.
+fn speakers_ideas(game: Game, speaker: Family, voted: [Motion]) -> [List<Motion>; 2] {
+  var doors = List<Motion>(), rooms = List<Motion>()
+  for a in 0..20 {
+    for b in [a + 1, a + 5] {
+      if b >= 20 or [a, b].has(throne_room) { continue }
+      either: List<Motion> = [:open(a, b), :shut(a, b)]
+      if not either.any(motion => voted.has(motion)) { doors.extend(either) }
+    }
+
+    is_cherished = Family.all.any(family => {
+      game.palace.rooms[a].holder == some(family) and game.wishes[Int(family)].wanted_rooms.has(a)
+    })
+
+    if not is_cherished and not Family.all.any(family => voted.has(:grant(a, family))) {
+      rooms.push(:grant(a, speaker))
+    }
+  }
+
+  [doors, rooms]
+}
+
+// The notice that a dawn should bring, after the Speakers' motions that have been `voted` on.
+pub fn notice_at(dawn: Game, voted: [Motion]) -> Motion? {
+  if dawn.day == 1 { return none }
+  speaker = Family.all[(dawn.day - 1) % 5]
+  for ideas in speakers_ideas(dawn, speaker, voted) {
+    var best: Motion? = none, most = 0
+    for motion in ideas.filter(idea => refusal_of(dawn, idea) is none) {
+      gain = reckon(dawn, motion, speaker).gains.sum()
+      if gain <= most { continue }
+      gainers = Family.all.filter(family => reckon(dawn, motion, family).gains.sum() > 0)
+      if gainers.sum(family => dawn.seats.of(family)) >= 13 { (best, most) = (some(motion), gain) }
+    }
+
+    if best is not none { return best }
+  }
+
+  none
+}
+
 type Outcome = refused(Refusal) | defeated | carried(spends_favors: Bool, moves_an_adult: Bool)
 
 fn check_council(edit game: Game, motion: Motion) -> Outcome {
@@ -201,10 +242,13 @@ fn check_council(edit game: Game, motion: Motion) -> Outcome {
 fn check_campaign(seed: u32, is_disorderly: Bool) -> List<Outcome> {
   var rng = random.new(seed), outcomes = List<Outcome>()
   setup = if is_disorderly { samples.disorderly_setup(edit rng) } else { ruins.generate(edit rng) }
-  var game = Game.new(setup)
+  var game = Game.new(setup), notice: Motion? = none
   for _ in 0..60 {
     samples.wander(edit game, edit rng)
-    outcomes.push(check_council(edit game, samples.any_motion(edit rng)))
+    outcome = check_council(edit game, samples.any_motion(edit rng))
+    if outcome is not :refused(_) { notice = notice_at(game, []) }
+    expect game.agenda == if notice is some(motion) { :notice(motion) } else { :clear }
+    outcomes.push(outcome)
   }
 
   outcomes

@@ -19,6 +19,22 @@ pub data Palace { rooms: [Chamber; room_count] = [Chamber {}; room_count] }
 
 pub type Motion = open(Room, Room) | shut(Room, Room) | grant(Room, Family)
 
+// The door or room that a motion concerns. A door has its upper or left room first.
+pub type Subject = door(Room, Room) | room(Room)
+
+pub fn Motion.subject(self) -> Subject {
+  match self {
+    :open(a, b) | :shut(a, b) => :door(min(a, b), max(a, b))
+    :grant(room, _) => :room(room)
+  }
+}
+
+// Every room, and every place where there could be a door.
+pub fn all_subjects() -> List<Subject> {
+  grid.adjoining_pairs().map(((a, b)) => Subject.door(a, b))
+    + grid.all_rooms().map(room => Subject.room(room))
+}
+
 // Why a motion can't be put to the vote.
 pub type Objection = no_such_door | changes_nothing | common_ground | last_room
 
