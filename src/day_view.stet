@@ -19,6 +19,11 @@ pub fn draw(edit page: Frame, app: App) {
 
   map_view.draw(edit page, game, app.highlighted)
   map_view.draw_legend(edit page)
+  if game.agenda is :notice(motion) {
+    map_view.draw_banner(edit page, "The {game.speaker().title} will bring a motion at dusk")
+    map_view.mark(edit page, motion.subject())
+  }
+
   for index, family in Family.all {
     draw_notes(edit page, 1 + 3 * index, game, family, app.highlighted == some(family))
   }

@@ -5,7 +5,7 @@ import ./forage
 import ./game { Game }
 import ./grid { Room, throne_room }
 import ./ink
-import ./palace { Barrier }
+import ./palace { Barrier, Subject }
 
 // A room's size on the screen, counting its north and west walls.
 const room_width = 10
@@ -128,6 +128,24 @@ fn title_style(room: Room, holder: Family?) -> Style {
 
 fn faded_if(is_faded: Bool, style: Style) -> Style {
   if is_faded { ink.faint } else { style }
+}
+
+// Writes on the north wall, which never has a door to hide.
+pub fn draw_banner(edit page: Frame, text: Str) {
+  page.put((beside - text.char_count() - 2) / 2, top, " {text} ", ink.inverted(ink.gold))
+}
+
+// Marks what a Speaker's motion concerns. A room's corners could be under the banner, so its name
+// gets the arrows.
+pub fn mark(edit page: Frame, subject: Subject) {
+  match subject {
+    :door(a, b) => point_at_door(edit page, a, b)
+    :room(room) => {
+      (x, y) = corner_of(room)
+      page.put(x, y + 1, "►", pointer)
+      page.put(x + room_width, y + 1, "◄", pointer)
+    }
+  }
 }
 
 pub fn point_at_door(edit page: Frame, a: Room, b: Room) {

@@ -312,3 +312,29 @@ test "the busiest mornings in the courtyard fit in the message's rows" (number: 
     }
   }
 }
+
+// The keys start at the title page.
+fn palace_after(number: u32, keys: Str) -> App { after_keys(App.new(Challenge.new(number)), keys) }
+
+test "a Speaker's notice shows all day, with its door marked" {
+  var app = palace_after(8, "\r\rn")
+  screen = play(edit app, each("", "f", "3", "p", "w", "a", "d", "s"))
+  expect screen.contains("The Macaques will bring a motion at dusk")
+  expect screen.lines()[13].char_list()[13..18] == "►   ◄".char_list()
+  expect screen.contains("Record to beat: 11 nights")
+}
+
+test "a notice of a room marks its name" {
+  var app = palace_after(9, "\r\rn")
+  screen = play(edit app, "p")
+  expect screen.contains("► Gallery ◄") and screen.contains("♥ Macaques by night 4!")
+}
+
+test "in some palaces, no Speaker ever gives notice" {
+  var app = palace_after(3, "\r")
+  for _ in 0..20 {
+    expect not play(edit app, "\rn").contains("will bring a motion")
+  }
+
+  expect play(edit app, "").contains("Day 21")
+}
