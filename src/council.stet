@@ -7,8 +7,8 @@ pub type Ruling = not_on_her_map | shuts_her_away
 // What a motion would do to a promise that she has kept.
 pub type Warning = owed_again(Family, last_night: Int) | broken(Family)
 
-// The record of one council.
-pub data Minutes { night: Int, vote: Vote, defection: Defection? = none }
+// The record of one vote.
+pub data Minutes { night: Int, vote: Vote, defection: Defection? = none, mover: Mover = :mapmaker }
 
 pub fn Game.knows_barrier(self, a: Room, b: Room) -> Bool {
   @map[a] is :visited or @map[b] is :visited

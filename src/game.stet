@@ -1,6 +1,6 @@
 // One expedition into the palace: where the mapmaker is, what she knows, and how she stands with
 // each family. The parts have what she can do.
-part bargaining, council, notice, walking
+part bargaining, council, hearing, notice, walking
 
 import ./family { Family, Gift, Wishes, family_count, gift_kinds }
 import ./forage
@@ -10,7 +10,7 @@ import ./palace {
 }
 import ./route { has_way_in, is_connected }
 import ./seats { Defection, Seats, follows_fortune }
-import ./vote { Ballot, Vote }
+import ./vote { Ballot, Mover, Stand, Vote }
 
 pub const daylight_hours = 10
 
@@ -64,11 +64,13 @@ pub type Game {
   }
   // Each thing changes only by the actions that are listed for it, whatever is added later.
   claim every method { @wishes == old @wishes }
-  claim every method except [propose] { @palace == old @palace and @seats == old @seats }
+  claim every method except [propose, hear_speaker] {
+    @palace == old @palace and @seats == old @seats
+  }
   claim every method except [walk] { @position == old @position }
   claim every method except [propose, sleep] { @day == old @day }
   claim every method except [walk, propose, sleep] { @hours == old @hours }
-  claim every method except [give, propose] {
+  claim every method except [give, propose, hear_speaker] {
     every i in 0..family_count { @relations[i].favors == (old @relations)[i].favors }
   }
   claim every method except [collect_pledge] {

@@ -2,12 +2,13 @@
 // logic with it.
 import random
 import ./family { Amounts, Family }
-import ./game { Game, Ruling }
+import ./game { Game, Minutes, Ruling }
 import ./grid { Room, courtyard, throne_room }
 import ./palace { Motion, Objection, Palace }
 import ./ruins
 import ./samples
 import ./seats { Defection }
+import ./vote { Stand }
 
 // Each open door is listed in both directions.
 data Plan { open_doors: Set<(Int, Int)>, holders: List<Family?> }
@@ -87,12 +88,13 @@ pub data Reckoning {
   total: Int,
 }
 
-fn reckon(game: Game, motion: Motion, family: Family) -> Reckoning {
+// `side` is 1 if she's for the motion, 0 if she's silent and -1 if she's against it.
+fn reckon(game: Game, motion: Motion, family: Family, side: Int = 1) -> Reckoning {
   before = takings(game, plan_of(game.palace), family)
   after = takings(game, amended(plan_of(game.palace), motion), family)
   tastes = listed(game.wishes[Int(family)].tastes)
   gains = List.filled_by(3, resource => (after[resource] - before[resource]) * tastes[resource])
-  (favors, pledge) = (game.relations[Int(family)].favors, pledged(game, family))
+  (favors, pledge) = (side * game.relations[Int(family)].favors, side * pledged(game, family))
   (adults, total) = (game.seats.of(family), gains.sum() + favors + pledge)
   Reckoning { family, adults, before, after, tastes, gains, favors, pledge, total }
 }
@@ -114,6 +116,21 @@ pub fn sitting_on(game: Game, motion: Motion) -> Sitting {
 
   repaid = ayes.filter(each => each.total <= each.favors).map(each => each.family)
   Sitting { defection: defection_among(reckonings), reckonings, needed, is_carried: true, repaid }
+}
+
+pub fn speakers_sitting_on(game: Game, motion: Motion, stand: Stand) -> Sitting {
+  reckonings = Family.all.map(family => reckon(game, motion, family, -Int(stand is :opposed)))
+  if reckonings.sum(each => each.adults * Int(each.total > 0)) >= 13 {
+    return Sitting {
+      defection: defection_among(reckonings),
+      reckonings,
+      needed: 13,
+      is_carried: true,
+    }
+  }
+
+  dissuaded = reckonings.filter(each => each.total <= 0 and each.total - each.favors > 0)
+  Sitting { repaid: dissuaded.map(each => each.family), reckonings, needed: 13 }
 }
 
 fn defection_among(reckonings: [Reckoning]) -> Defection? {
@@ -204,7 +221,13 @@ pub fn notice_at(dawn: Game, voted: [Motion]) -> Motion? {
   none
 }
 
-type Outcome = refused(Refusal) | defeated | carried(spends_favors: Bool, moves_an_adult: Bool)
+type Outcome =
+  | refused(Refusal)
+  | defeated
+  | carried(spends_favors: Bool, moves_an_adult: Bool)
+  | lapsed
+  | speaker_lost(spends_favors: Bool)
+  | speaker_won(is_room: Bool)
 
 fn check_council(edit game: Game, motion: Motion) -> Outcome {
   dusk = copy game
@@ -221,6 +244,12 @@ fn check_council(edit game: Game, motion: Motion) -> Outcome {
 
   expect refusal_of(dusk, motion) is none and minutes.vote == dusk.forecast(motion)
   sitting = sitting_on(dusk, motion)
+  check_effects(dusk, game, motion, minutes, sitting)
+  if not sitting.is_carried { return :defeated }
+  :carried(not sitting.repaid.is_empty(), sitting.defection is not none)
+}
+
+fn check_effects(dusk: Game, game: Game, motion: Motion, minutes: Minutes, sitting: Sitting) {
   before = plan_of(dusk.palace)
   expect plan_of(game.palace) == if sitting.is_carried { amended(before, motion) } else { before }
   expect minutes.vote.ballots.map(ballot => ballot.total())
@@ -232,22 +261,44 @@ fn check_council(edit game: Game, motion: Motion) -> Outcome {
     joined = Int(sitting.defection?.to == each.family) - Int(sitting.defection?.from == each.family)
     expect game.seats.of(each.family) == each.adults + joined
     expect game.relation(each.family).favors
-      == if sitting.repaid.has(each.family) { 0 } else { each.favors }
+      == if sitting.repaid.has(each.family) { 0 } else { dusk.relation(each.family).favors }
+  }
+}
+
+fn check_hearing(edit game: Game, motion: Motion, stand: Stand) -> Outcome {
+  dusk = copy game
+  if refusal_of(dusk, motion) is some(refusal) {
+    expect game.hear_speaker(stand) fails :no_motion_due
+    expect refusal is :shuts_her_away and game == dusk
+    return :lapsed
   }
 
-  if not sitting.is_carried { return :defeated }
-  :carried(not sitting.repaid.is_empty(), sitting.defection is not none)
+  minutes = game.hear_speaker(stand)
+  expect minutes.vote == dusk.speakers_forecast(stand) and minutes.vote.motion == motion
+  expect game.day == dusk.day and game.due_motion() is none
+  sitting = speakers_sitting_on(dusk, motion, stand)
+  check_effects(dusk, game, motion, minutes, sitting)
+  if sitting.is_carried { return :speaker_won(motion is :grant(_, _)) }
+  :speaker_lost(not sitting.repaid.is_empty())
 }
 
 fn check_campaign(seed: u32, is_disorderly: Bool) -> List<Outcome> {
   var rng = random.new(seed), outcomes = List<Outcome>()
   setup = if is_disorderly { samples.disorderly_setup(edit rng) } else { ruins.generate(edit rng) }
-  var game = Game.new(setup), notice: Motion? = none
+  var game = Game.new(setup), notice: Motion? = none, voted = List<Motion>()
   for _ in 0..60 {
     samples.wander(edit game, edit rng)
+    if notice is some(motion) {
+      expect game.agenda == :notice(motion)
+      hearing = check_hearing(edit game, motion, Stand.all[rng.below(2)])
+      if hearing is not :lapsed { (notice, voted) = (none, voted + [motion]) }
+      outcomes.push(hearing)
+    } else {
+      expect game.agenda is not :notice(_)
+    }
+
     outcome = check_council(edit game, samples.any_motion(edit rng))
-    if outcome is not :refused(_) { notice = notice_at(game, []) }
-    expect game.agenda == if notice is some(motion) { :notice(motion) } else { :clear }
+    if outcome is not :refused(_) { notice = notice_at(game, voted) }
     outcomes.push(outcome)
   }
 
@@ -267,4 +318,5 @@ test "those campaigns reach every outcome" {
   expect seen.has(:defeated)
   for refusal in Refusal.all { expect seen.has(:refused(refusal)) }
   expect seen.count(outcome => outcome is :carried(_, _)) == 4
+  expect seen.count(outcome => outcome is :lapsed | :speaker_lost(_) | :speaker_won(_)) == 5
 }

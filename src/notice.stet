@@ -2,7 +2,7 @@
 part of game
 
 // Where today's Speaker has got to with a motion of its own.
-pub type Agenda = clear | notice(Motion)
+pub type Agenda = clear | notice(Motion) | heard
 
 // The one change that today's Speaker could ask for there, if the Speakers may touch it.
 fn Game.speakers_motion_on(self, subject: Subject) -> Motion? {

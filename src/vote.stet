@@ -5,7 +5,13 @@ import ./palace { Motion }
 
 pub type Stance = aye | nay | abstain
 
+// The position that she takes on a Speaker's motion.
+pub type Stand = silent | opposed
+
+pub type Mover = mapmaker | speaker(Family, Stand)
+
 // Everything that decides one family's vote. The screen explains the vote from this same record.
+// The favors and the pledge are as they're counted, so their signs are reversed if she's opposed.
 pub data Ballot {
   family: Family,
   adults: Int,
@@ -60,6 +66,19 @@ pub fn Ballot.relies_on_favors(self) -> Bool {
   claim result == (without_favors <= 0 < without_favors + @favors)
 
   @stance() is :aye and @gain() + @pledge <= 0
+}
+
+// True if the family doesn't vote aye, but would have without the favors that it owes.
+pub fn Ballot.is_held_back_by_favors(self) -> Bool {
+  @stance() is not :aye and @gain() + @pledge > 0
+}
+
+// Turns a ballot on a motion of hers into one on the same motion from a Speaker.
+pub fn Ballot.with_stand(self, stand: Stand) -> Ballot {
+  match stand {
+    :silent => Ballot { ..self, favors: 0, pledge: 0 }
+    :opposed => Ballot { ..self, favors: -@favors, pledge: -@pledge }
+  }
 }
 
 pub fn opens_throne_room(motion: Motion) -> Bool {

@@ -45,3 +45,17 @@ test "opening the throne room needs 17 of 25, and shutting it doesn't" {
   expect not vote_of(motion, 16, 9, 0).is_carried()
   expect vote_of(:shut(throne_room, 9), 13, 12, 0).is_carried()
 }
+
+test "when she's opposed, what a family owes her counts against the motion" {
+  winner = Ballot { ..loser, before: loser.after, after: loser.before }
+  expect Ballot { ..winner, favors: 7, pledge: 5 }.with_stand(:silent).total() == 5
+  (favors, pledge, total, is_held_back) = each(
+    (4, 0, 1, false),
+    (5, 0, 0, true),
+    (3, 5, -3, false),
+    (9, -5, 1, false),
+    (12, -5, -2, true),
+  )
+  opposed = Ballot { ..winner, favors, pledge }.with_stand(:opposed)
+  expect opposed.total() == total and opposed.is_held_back_by_favors() == is_held_back
+}
