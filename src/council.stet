@@ -10,6 +10,14 @@ pub type Warning = owed_again(Family, last_night: Int) | broken(Family)
 // The record of one vote.
 pub data Minutes { night: Int, vote: Vote, defection: Defection? = none, mover: Mover = :mapmaker }
 
+// Favors are spent only when they tipped the family's vote, and she got her way.
+pub fn Minutes.spends_favors_of(self, ballot: Ballot) -> Bool {
+  match @mover {
+    :mapmaker => @vote.is_carried() and ballot.relies_on_favors()
+    :speaker(_, _) => not @vote.is_carried() and ballot.is_held_back_by_favors()
+  }
+}
+
 pub fn Game.knows_barrier(self, a: Room, b: Room) -> Bool {
   @map[a] is :visited or @map[b] is :visited
 }

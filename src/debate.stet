@@ -3,7 +3,7 @@ import ./family { Family, Resource }
 import ./game { Game, Minutes, Ruling, Warning, pledge_favors }
 import ./palace { Motion, Objection }
 import ./story { room_name }
-import ./vote { Ballot }
+import ./vote { Ballot, Mover }
 
 pub fn wording(game: Game, motion: Motion) -> Text {
   match motion {
@@ -35,11 +35,19 @@ pub fn warning_text(warning: Warning) -> Text {
 }
 
 // Says in a sentence what decided a family's vote.
-pub fn reason(ballot: Ballot) -> Text {
+pub fn reason(ballot: Ballot, mover: Mover = :mapmaker) -> Text {
   worst_first = Resource.all.sorted_by(resource => ballot.gain_in(resource))
   (worst, best) = (worst_first[0], worst_first[worst_first.size - 1])
   gain = ballot.gain()
+  is_opposed = mover is :speaker(_, :opposed)
   match ballot.stance() {
+    :aye if mover is :speaker(family, _) and family == ballot.family =>
+      "\"More {best} for us. That's why we moved it.\""
+    :aye if is_opposed and gain <= 0 =>
+      "\"You broke your word. If you're against it, we're for it.\""
+    :nay if is_opposed and gain > 0 => "\"We'd like the {best}, but we owe you more than that.\""
+    :nay if is_opposed and gain == 0 => "\"It's all one to us, and we do owe you.\""
+    :nay if is_opposed => "\"Hands off our {worst}!\""
     :aye if gain > 0 => "\"More {best} for us? We'd have proposed it ourselves.\""
     :aye if gain == 0 => "\"It's all one to us, and we do owe you.\""
     :aye => "\"It costs us {worst}, but we owe you more than that.\""
@@ -53,12 +61,16 @@ pub fn reason(ballot: Ballot) -> Text {
 
 // A sentence for each thing that a vote did, besides the motion itself.
 pub fn aftermath(minutes: Minutes) -> List<Text> {
+  var lines = List<Text>()
+  repaid = minutes.vote.ballots.filter(ballot => minutes.spends_favors_of(ballot))
   if not minutes.vote.is_carried() {
-    return ["The palace stays as it was, and no favors are spent."]
+    if repaid.is_empty() {
+      return ["The palace stays as it was, and no favors are spent."]
+    }
+
+    lines.push("The palace stays as it was.")
   }
 
-  var lines = List<Text>()
-  repaid = minutes.vote.ballots.filter(ballot => ballot.relies_on_favors())
   if not repaid.is_empty() {
     names = story.names(repaid.map(ballot => ballot.family))
     lines.push("The {names} have now repaid your gifts.")

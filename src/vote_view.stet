@@ -5,7 +5,7 @@ import ./debate
 import ./family { Resource }
 import ./game { Game, Minutes }
 import ./ink
-import ./vote { Ballot, Stance, Vote }
+import ./vote { Ballot, Mover, Stance, Vote }
 
 // How a family's vote is shown. Before the council, she can't tell how strangers will vote.
 pub table Leaning | word: Str | seat: Str | style: Style {
@@ -45,7 +45,8 @@ const aftermath_top = table_top + 13
 
 pub fn draw_minutes(edit page: Frame, game: Game, minutes: Minutes, news: [Text]) {
   draw_result(edit page, game, minutes, news)
-  ink.put_keys(edit page, [("Enter", "sleep until dawn")])
+  next = if minutes.mover is :mapmaker { "sleep until dawn" } else { "your own motion" }
+  ink.put_keys(edit page, [("Enter", next)])
 }
 
 pub fn draw_old_minutes(edit page: Frame, game: Game, report: Report) {
@@ -68,6 +69,11 @@ fn draw_result(edit page: Frame, game: Game, minutes: Minutes, news: [Text]) {
     page.append(" DEFEATED ", ink.inverted(ink.bad))
   }
 
+  if minutes.mover is :speaker(family, stand) {
+    her_part = if stand is :opposed { "You opposed it." } else { "You were silent." }
+    ink.put_prose(edit page, 1, "Moved by the {family.title}. {her_part}")
+  }
+
   ink.put_prose(edit page, 2, debate.wording(game, vote.motion))
   draw_seats(edit page, 3, vote, ballot => leaning_of(ballot.stance()))
 
@@ -78,7 +84,9 @@ fn draw_result(edit page: Frame, game: Game, minutes: Minutes, news: [Text]) {
 
   page.put(favors_left, table_top, " favors pledge  total", ink.soft)
   page.put(resource_left, table_top + 1, "before→after × how much they prize it", ink.soft)
-  for index, ballot in vote.ballots { draw_ballot(edit page, table_top + 2 + 2 * index, ballot) }
+  for index, ballot in vote.ballots {
+    draw_ballot(edit page, table_top + 2 + 2 * index, ballot, minutes.mover)
+  }
 
   draw_aftermath(edit page, debate.aftermath(minutes) + news)
 }
@@ -93,7 +101,7 @@ fn draw_aftermath(edit page: Frame, sentences: [Text]) {
   }
 }
 
-fn draw_ballot(edit page: Frame, row: Int, ballot: Ballot) {
+fn draw_ballot(edit page: Frame, row: Int, ballot: Ballot, mover: Mover) {
   page.put(1, row, ballot.family.title, ink.bold(ink.of_family(ballot.family)))
   for index, resource in Resource.all {
     gain = ballot.gain_in(resource)
@@ -116,5 +124,5 @@ fn draw_ballot(edit page: Frame, row: Int, ballot: Ballot) {
   leaning = leaning_of(ballot.stance())
   page.put(2, row + 1, "{ballot.adults} {leaning.word}", ink.bold(leaning.style))
   page.put(resource_left, row + 1, ink.face(ballot.total()), ink.of_family(ballot.family))
-  page.append(" {debate.reason(ballot)}", ink.soft)
+  page.append(" {debate.reason(ballot, mover)}", ink.soft)
 }

@@ -1,3 +1,4 @@
+import ./challenge { Challenge }
 import ./grid
 import ./samples
 import ./seats { Defection }
@@ -31,6 +32,36 @@ test "the minutes show every number behind the vote" {
      3 NAY      @>.<@ "Hands off our water!"
 
     The palace stays as it was, and no favors are spent.
+    """
+}
+
+test "a Speaker's minutes name the mover and her stand, and show the favors as counted" {
+  var game = Challenge.new(18).start, page = ink.blank_page()
+  game.sleep()
+  _ = game.give(:comb)
+  minutes = game.hear_speaker(:opposed)
+  draw_minutes(edit page, game, minutes, [])
+  expect page.text().lines().map(line => line.trim_prefix(" "))[..20].join("\n") == """
+    Night 2   DEFEATED
+    Moved by the Macaques. You opposed it.
+    Shut the door between the Orangery and the Courtyard.
+    ●●●●●●●●●····│·····××××××× 13 needed: 9 aye 9 abstain 7 nay
+
+                ♣ fruit        ≈ water        ▲ shade         favors pledge  total
+                before→after × how much they prize it
+    Langurs     10→9  ×1 -1    10→9  ×3 -3     3→2  ×2 -2          0      0     -6
+     7 NAY      @>.<@ "Hands off our water!"
+    Macaques     4→4  ×2       12→13 ×3 +3     7→7  ×1            -3      0      0
+     5 abstain  @o.o@ "With the favors counted, it comes out exactly even."
+    Howlers      6→8  ×3 +6     9→10 ×1 +1    16→16 ×2             0      0     +7
+     5 AYE      @^.^@ "More fruit for us? We'd have proposed it ourselves."
+    Tamarins    13→13 ×3       10→10 ×1        9→9  ×2             0      0      0
+     4 abstain  @o.o@ "It's all one to us. Wake us when it's over."
+    Capuchins   13→14 ×2 +2     6→6  ×1       10→10 ×3             0      0     +2
+     4 AYE      @^.^@ "More fruit for us? We'd have proposed it ourselves."
+
+    The palace stays as it was.
+    The Macaques have now repaid your gifts.
     """
 }
 
