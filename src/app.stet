@@ -9,8 +9,14 @@ import ./grid { Direction, Room }
 import ./pages { Chapter }
 import ./palace { Motion, is_enacted }
 import ./story
+import ./vote { Stand }
 
-pub type Screen = day | council(Draft) | minutes(Minutes, news: List<Text>) | ending
+pub type Screen =
+  | day
+  | hearing(Stand)  // the Speaker's motion
+  | council(Draft)  // her own
+  | minutes(Minutes, news: List<Text>)
+  | ending
 
 // A page that covers the screen until it's dismissed.
 pub type Cover = title | rules(Chapter) | leaving
@@ -130,11 +136,12 @@ pub fn App.press(edit self, key: Key) {
 
   if @cover is some(cover) { return @press_on_cover(key, cover) }
   if @reading is some(reading) { return @press_while_reading(key, reading) }
-  if key is :char('m') and @screen is :day | :council(_) { return @read_minutes() }
+  if key is :char('m') and @screen is :day | :hearing(_) | :council(_) { return @read_minutes() }
   match @screen {
     :day => @press_by_day(key)
+    :hearing(stand) => @press_at_hearing(key, stand)
     :council(drafted) => @press_at_council(key, drafted)
-    :minutes(_, _) => if key is :enter | :escape | :char(' ') { @screen = :day }
+    :minutes(_, _) => if key is :enter | :escape | :char(' ') { @close_minutes() }
     :ending => @press_at_ending(key)
   }
 }
@@ -175,7 +182,35 @@ fn App.press_by_day(edit self, key: Key) {
   if direction_of(key) is some(direction) { @walk(direction) }
   if numbered(key, Gift.all) is some(gift) { @give(gift) }
   if key is :char('p') { @collect_pledge() }
-  if key is :enter { @screen = :council(:room(@game.position, none)) }
+  if key is :enter {
+    if @game.due_motion() is none { @open_council() } else { @screen = :hearing(:silent) }
+  }
+}
+
+fn App.open_council(edit self) { @screen = :council(:room(@game.position, none)) }
+
+fn App.close_minutes(edit self) {
+  if @game.agenda is :heard { @open_council() } else { @screen = :day }
+}
+
+fn App.press_at_hearing(edit self, key: Key, stand: Stand) {
+  match key {
+    :char('o') => @screen = :hearing(if stand is :silent { :opposed } else { :silent })
+    :enter => @hear_speaker(stand)
+    :escape => @screen = :day
+    else => {}
+  }
+}
+
+fn App.hear_speaker(edit self, stand: Stand) {
+  before = copy @game
+  minutes = @game.hear_speaker(stand) catch _ { panic("only a motion that's due gets a hearing") }
+  @show_minutes(minutes, debate.promise_news(before, @game))
+}
+
+fn App.show_minutes(edit self, take minutes: Minutes, take news: List<Text>) {
+  @reports.edit_value(reports => reports.push(Report { minutes, news }))
+  @screen = :minutes(minutes, news)
 }
 
 fn App.press_at_council(edit self, key: Key, drafted: Draft) {
@@ -188,7 +223,7 @@ fn App.press_at_council(edit self, key: Key, drafted: Draft) {
     :tab => @screen = :council(drafted.next_door(@game))
     :enter => if drafted.motion(@game) is some(motion) { @propose(motion) }
     :char('n') => @adjourn()
-    :escape => @screen = :day
+    :escape => if @game.agenda is not :heard { @screen = :day }
     else => {}
   }
 }
@@ -205,9 +240,7 @@ fn App.propose(edit self, motion: Motion) {
 
   // If the motion is out of order, the council's screen already says why.
   minutes = @game.propose(motion) catch _ { return }
-  news = debate.promise_news(before, @game)
-  @reports.edit_value(reports => reports.push(Report { minutes, news }))
-  @screen = :minutes(minutes, news)
+  @show_minutes(minutes, debate.promise_news(before, @game))
   @message = story.dawn(before, @game, [])
 }
 

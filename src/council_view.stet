@@ -1,4 +1,4 @@
-// The screen at dusk, where she drafts a motion and sees how it would fare.
+// The screens at dusk, where she sees how the Speaker's motion would fare, and then drafts her own.
 import extra/tui { Frame }
 import ./day_view
 import ./debate
@@ -8,19 +8,66 @@ import ./game { Game, Ruling }
 import ./ink
 import ./map_view { below, beside }
 import ./palace { Motion, Objection }
-import ./vote { Ballot }
+import ./vote { Ballot, Stand, Vote }
 import ./vote_view { Leaning }
 
 pub fn draw(edit page: Frame, game: Game, drafted: Draft) {
-  page.put(1, 0, "Night {game.day}  ", ink.bold(ink.plain))
-  page.append("Parliament is in session", ink.gold)
-  map_view.draw(edit page, game, none)
-  map_view.draw_legend(edit page)
+  draw_chamber(edit page, game, "Parliament is in session")
   match drafted {
     :door(a, b) => map_view.point_at_door(edit page, a, b)
     :room(room, _) => map_view.point_at_room(edit page, room)
   }
 
+  if drafted.motion(game) is some(motion) {
+    draw_forecast(edit page, game, motion)
+  } else {
+    hint = "You may propose one change. Point at a door to open or shut it, or point at a room and "
+      + "press a family's number to give it to them. You'll see a forecast before you commit."
+    ink.put_prose(edit page, below + 1, hint)
+  }
+
+  keys: [(Str, Str); 7] = [
+    ("←↑↓→", "point"),
+    ("Tab", "door"),
+    ("1-5", "family"),
+    ("Enter", "propose"),
+    ("n", "pass"),
+    ("Esc", "back"),
+    ("?", "rules"),
+  ]
+  ink.put_keys(edit page, keys.filter(((key, _)) => key != "Esc" or game.agenda is not :heard))
+}
+
+pub fn draw_hearing(edit page: Frame, game: Game, stand: Stand) {
+  vote = game.speakers_forecast(stand) else panic("only a motion that's due gets a hearing")
+  draw_chamber(edit page, game, "The Speaker has the floor")
+  map_view.mark(edit page, vote.motion.subject())
+  ink.put_prose(edit page, below, "The {game.speaker().title} move:")
+  ink.put_prose(edit page, below + 1, debate.wording(game, vote.motion))
+  draw_count(edit page, game, vote, "favors")
+
+  (her_part, switch) = match stand {
+    :silent => ("You're silent, so favors and pledges don't count.", "oppose")
+    :opposed =>
+      ("You oppose it, so favors and pledges are subtracted from each family's gain.", "be silent")
+  }
+
+  ink.put_prose(edit page, below + 4, her_part)
+  ink.put_keys(edit page, [
+    ("o", switch),
+    ("Enter", "hold the vote"),
+    ("Esc", "back"),
+    ("m", "minutes"),
+    ("?", "rules"),
+    ("q", "quit"),
+  ])
+}
+
+fn draw_chamber(edit page: Frame, game: Game, heading: Str) {
+  page.put(1, 0, "Night {game.day}  ", ink.bold(ink.plain))
+  page.append(heading, ink.gold)
+  map_view.draw(edit page, game, none)
+  map_view.draw_legend(edit page)
   for family in Family.all {
     page.put(beside, row_of(family), "{Int(family) + 1} ", ink.gold)
     page.append(family.title.pad_end(10), ink.bold(ink.of_family(family)))
@@ -31,23 +78,6 @@ pub fn draw(edit page: Frame, game: Game, drafted: Draft) {
   }
 
   day_view.draw_promise(edit page, game)
-  if drafted.motion(game) is some(motion) {
-    draw_forecast(edit page, game, motion)
-  } else {
-    hint = "You may propose one change. Point at a door to open or shut it, or point at a room and "
-      + "press a family's number to give it to them. You'll see a forecast before you commit."
-    ink.put_prose(edit page, below + 1, hint)
-  }
-
-  ink.put_keys(edit page, [
-    ("←↑↓→", "point"),
-    ("Tab", "door"),
-    ("1-5", "family"),
-    ("Enter", "propose"),
-    ("n", "pass"),
-    ("Esc", "back"),
-    ("?", "rules"),
-  ])
 }
 
 fn row_of(family: Family) -> Int { 1 + 3 * Int(family) }
@@ -67,10 +97,17 @@ fn draw_forecast(edit page: Frame, game: Game, motion: Motion) {
     return ink.put_prose(edit page, below + 3, "Out of order: {reason}", ink.bad)
   }
 
-  vote_view.draw_seats(edit page, below + 3, vote, ballot => known_leaning(game, ballot))
-  for ballot in vote.ballots { draw_leaning(edit page, ballot, known_leaning(game, ballot)) }
+  draw_count(edit page, game, vote, "owe")
   if game.warning_for(motion) is some(warning) {
     ink.put_prose(edit page, below + 4, debate.warning_text(warning), ink.bad)
+  }
+}
+
+// `favors_label` introduces what a family's favors and pledge add to its total.
+fn draw_count(edit page: Frame, game: Game, vote: Vote, favors_label: Str) {
+  vote_view.draw_seats(edit page, below + 3, vote, ballot => known_leaning(game, ballot))
+  for ballot in vote.ballots {
+    draw_leaning(edit page, ballot, known_leaning(game, ballot), favors_label)
   }
 }
 
@@ -86,7 +123,7 @@ fn known_leaning(game: Game, ballot: Ballot) -> Leaning {
   if game.relation(ballot.family).is_met { vote_view.leaning_of(ballot.stance()) } else { :unknown }
 }
 
-fn draw_leaning(edit page: Frame, ballot: Ballot, leaning: Leaning) {
+fn draw_leaning(edit page: Frame, ballot: Ballot, leaning: Leaning, favors_label: Str) {
   row = row_of(ballot.family)
   page.put(beside + 15, row, leaning.word, ink.bold(leaning.style))
   if leaning is :unknown {
@@ -102,5 +139,5 @@ fn draw_leaning(edit page: Frame, ballot: Ballot, leaning: Leaning) {
   }
 
   favors = ballot.favors + ballot.pledge
-  if favors != 0 { page.append(" owe {favors}", ink.plain) }
+  if favors != 0 { page.append(" {favors_label} {favors}", ink.plain) }
 }

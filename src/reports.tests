@@ -13,6 +13,7 @@ import ./samples
 import ./seats { Seats }
 import ./story
 import ./view
+import ./vote { Stand }
 
 pub fn screen_of(edit app: App) -> List<Text> {
   var session = ui.Session.new((80, 24))
@@ -66,7 +67,7 @@ fn vote_word(total: Int) -> Str {
   if total > 0 { "AYE" } else if total < 0 { "NAY" } else { "abstain" }
 }
 
-fn forecast_rows(sums: Reckoning, is_met: Bool) -> List<Text> {
+fn forecast_rows(sums: Reckoning, is_met: Bool, label: Str) -> List<Text> {
   heading = "{Int(sums.family) + 1} {sums.family.title} {sums.adults}"
   if not is_met { return ["{heading} ?", "not met yet"] }
 
@@ -75,18 +76,24 @@ fn forecast_rows(sums: Reckoning, is_met: Bool) -> List<Text> {
     if sums.gains[at] != 0 { parts.push("{symbol}{with_sign(sums.gains[at])}") }
   }
 
-  if sums.favors + sums.pledge != 0 { parts.push("owe {sums.favors + sums.pledge}") }
+  if sums.favors + sums.pledge != 0 { parts.push("{label} {sums.favors + sums.pledge}") }
   margin = if sums.total == 0 { "" } else { " by {sums.total.abs()}" }
   ["{heading} {vote_word(sums.total)}{margin}", parts.join(" ")]
 }
 
-fn check_forecast(screen: [Text], game: Game, motion: Motion, sitting: Sitting) {
+fn check_forecast(
+  screen: [Text],
+  game: Game,
+  motion: Motion,
+  sitting: Sitting,
+  label: Str = "owe",
+) {
   known = sitting.reckonings.filter(each => game.relation(each.family).is_met)
   expect squeezed(screen[19]) == motion_row(game, motion)
   expect squeezed(screen[21]) == seats_row(known, sitting.needed)
   for at, sums in sitting.reckonings {
     expect screen[1 + 3 * at..3 + 3 * at].map(row => right_of_map(row))
-      == forecast_rows(sums, known.has(sums))
+      == forecast_rows(sums, known.has(sums), label)
   }
 }
 
@@ -101,11 +108,12 @@ fn minutes_row(sums: Reckoning) -> Text {
 }
 
 fn aftermath(sitting: Sitting) -> List<Text> {
-  if not sitting.is_carried {
+  if not sitting.is_carried and sitting.repaid.is_empty() {
     return ["The palace stays as it was, and no favors are spent."]
   }
 
   var sentences = List<Text>()
+  if not sitting.is_carried { sentences.push("The palace stays as it was.") }
   if not sitting.repaid.is_empty() {
     sentences.push("The {story.names(sitting.repaid)} have now repaid your gifts.")
   }
@@ -119,7 +127,8 @@ fn aftermath(sitting: Sitting) -> List<Text> {
   sentences
 }
 
-fn check_minutes(screen: [Text], dusk: Game, motion: Motion, sitting: Sitting, news: [Text]) {
+// `closing` is what follows the aftermath: the news of promises, and the keys.
+fn check_minutes(screen: [Text], dusk: Game, motion: Motion, sitting: Sitting, closing: [Text]) {
   expect squeezed(screen[0])
     == "Night {dusk.day} {if sitting.is_carried { "CARRIED" } else { "DEFEATED" }}"
   expect squeezed(screen[2]) == motion_row(dusk, motion)
@@ -129,8 +138,7 @@ fn check_minutes(screen: [Text], dusk: Game, motion: Motion, sitting: Sitting, n
     expect squeezed(screen[8 + 2 * at]).starts_with("{sums.adults} {vote_word(sums.total)} @")
   }
 
-  expect squeezed(screen[17..].join(" "))
-    == (aftermath(sitting) + news + ["Enter sleep until dawn"]).join(" ")
+  expect squeezed(screen[17..].join(" ")) == (aftermath(sitting) + closing).join(" ")
 }
 
 table refusal_words(refusal: Refusal) -> Str {
@@ -156,9 +164,34 @@ fn check_proposal(edit app: App) -> List<Text> {
   } else {
     sitting = model.sitting_on(dusk, motion)
     check_forecast(before, dusk, motion, sitting)
-    check_minutes(after, dusk, motion, sitting, debate.promise_news(dusk, app.game))
+    closing = debate.promise_news(dusk, app.game) + ["Enter sleep until dawn"]
+    check_minutes(after, dusk, motion, sitting, closing)
   }
 
+  before + after
+}
+
+// Does the same for the Speaker's motion, and goes on to her own council.
+fn check_hearing(edit app: App, stand: Stand) -> List<Text> {
+  dusk = copy app.game
+  :notice(motion) = dusk.agenda else panic("a hearing follows a notice")
+  if stand is :opposed { app.press(:char('o')) }
+  before = screen_of(edit app)
+  app.press(:enter)
+  after = screen_of(edit app)
+
+  sitting = model.speakers_sitting_on(dusk, motion, stand)
+  check_forecast(before, dusk, motion, sitting, "favors")
+  closing = debate.promise_news(dusk, app.game) + ["Enter your own motion"]
+  check_minutes(after, dusk, motion, sitting, closing)
+
+  mover = Family.all[(dusk.day - 1) % 5].title
+  expect squeezed(before[18]) == "The {mover} move:" and after[1].contains("Moved by the {mover}.")
+  for row in [before[22], after[1]] {
+    expect row.contains(if stand is :opposed { "oppose" } else { "silent" })
+  }
+
+  app.press(:enter)
   before + after
 }
 
@@ -179,6 +212,10 @@ fn check_councils(seed: u32) -> List<Text> {
     samples.wander(edit app.game, edit rng)
     app.screen = :day
     app.press(:enter)
+    if app.screen is :hearing(_) {
+      shown.append(check_hearing(edit app, Stand.all[rng.below(2)]))
+    }
+
     for _ in 0..rng.below(4) { app.press(:tab) }
     for _ in 0..rng.below(3) { app.press(:char("wasd".char_list()[rng.below(4)])) }
     app.press(:char("12345".char_list()[rng.below(5)]))
@@ -197,7 +234,7 @@ test "those councils show every kind of result" {
   for seed in 0..20 { shown.append(check_councils(u32(seed))) }
   results: List<Text> = [
     "CARRIED", "DEFEATED", "unknown", "abstain", "owe -", "repaid", "An adult leaves",
-    "broken your word",
+    "broken your word", "You were silent.", "You opposed it.", "favors -", "stays as it was.",
   ]
   expect results.filter(words => not shown.any(row => row.contains(words))) == []
 

@@ -61,6 +61,7 @@ fn page_of(app: App) -> Frame {
 fn draw_screen(edit page: Frame, app: App) {
   match app.screen {
     :day => day_view.draw(edit page, app)
+    :hearing(stand) => council_view.draw_hearing(edit page, app.game, stand)
     :council(drafted) => council_view.draw(edit page, app.game, drafted)
     :minutes(minutes, news) => vote_view.draw_minutes(edit page, app.game, minutes, news)
     :ending => pages.draw_ending(edit page, app.game, app.challenge)

@@ -110,7 +110,7 @@ test "walking into the throne room ends the game, and she can play again" {
   var setup = samples.sample_setup()
   setup.palace = setup.palace.after(:open(11, 12)).after(:open(4, 9))
   var app = App.new(Challenge { number: u32.max_value(), start: Game.new(setup), record: 10 })
-  ending = play(edit app, "\rpwddd\rn\rnwwss")
+  ending = play(edit app, "\rpwddd\rn\r\r\rnwwss")
   expect ending.contains("in 2 nights") and ending.contains("have to lie down")
   expect ending.contains("The Langurs are left without the room you promised.")
 
@@ -139,6 +139,7 @@ fn app_on_each_screen() -> List<App> {
   var apps = ["", "?", "?\r", "dq", "w\r", "w\r\t\r", "m", "{three_votes}ma"].map(
     keys => after_keys(sample_app(), keys)
   )
+  for keys in ["\r\rn\r", "\r\rn\r\r"] { apps.push(palace_after(8, keys)) }
   apps.push(App { ..sample_app(), cover: :title })
   apps.push(App { ..sample_app(), screen: :ending })
   apps
@@ -291,7 +292,7 @@ test "the council's screen reminds her what the families want" {
 test "no keys break a screen, or make a message too long for its place" (number: u32) {
   var app = App.new(Challenge.new(number)), rng = random.new(number)
   keys: List<tui.Key> = [:enter, :enter, :enter, :tab, :escape]
-  letters = "wasdwasd12345pfmnq?".char_list().map(letter => tui.Key.char(letter))
+  letters = "wasdwasd12345pfmnoq?".char_list().map(letter => tui.Key.char(letter))
   choices = keys + letters
   for step in 0..300 {
     app.press(choices[rng.below(choices.size)])
@@ -337,4 +338,101 @@ test "in some palaces, no Speaker ever gives notice" {
   }
 
   expect play(edit app, "").contains("Day 21")
+}
+
+// The favors, pledge and total in a family's row of the minutes.
+fn counted(minutes: Str, family: Str) -> Text {
+  row = minutes.lines().first_where(line => line.starts_with(" {family}")) else panic("no such row")
+  row.words().list().last_items(3).join(" ")
+}
+
+test "the Speaker's motion is heard first, and looking at it is free" {
+  day = palace_after(8, "\r\rn")
+  var app = copy day
+  hearing = play(edit app, "\r")
+  expect hearing.contains(
+    "The Macaques move:\n Shut the door between the Aviary and the Courtyard."
+  )
+  expect hearing.contains("7 aye 13 unknown 5 nay") and hearing.contains("Macaques   7 AYE by 4")
+  expect play(edit app, "nwasd12345pf \t") == hearing
+  expect after_keys(app, "\x1b") == day
+
+  minutes = play(edit app, "\r")
+  expect minutes.contains("CARRIED") and minutes.contains("13 aye 7 abstain 5 nay")
+  expect minutes.contains("An adult leaves the Langurs for the Capuchins")
+  expect minutes.count("That's why we moved it.") == 1
+}
+
+test "her own council follows on the same night, with no way back to the day" {
+  var app = palace_after(8, "\r\rn\r\r")
+  theirs = play(edit app, "")
+  council = play(edit app, each("\r", "\x1b", " "))
+  expect council.contains("Night 2  Parliament is in session") and not council.contains("Esc")
+  expect council.contains("Langurs    4") and council.contains("Capuchins  7")
+  expect after_keys(app, "\x1b") == app
+
+  hers = play(edit app, "w\r")
+  expect hers.contains("Open the door between the Courtyard and the Aviary.")
+  expect hers.contains("Night 2   DEFEATED") and hers.contains("4 aye 7 abstain 14 nay")
+  expect play(edit app, "\r").contains("Day 3")
+  expect above_keys(play(edit app, "m")) == above_keys(hers)
+  expect above_keys(play(edit app, "a")) == above_keys(theirs)
+}
+
+test "opposing costs no favors if she loses, or if the pledge alone was enough" {
+  (keys, verdict, count, sums) = each(
+    ("3", "CARRIED", "13 aye", "-3 0 +1"),
+    ("3p", "DEFEATED", "6 aye 7 abstain 12 nay", "-3 -5 -4"),
+  )
+  var app = palace_after(8, "\r\rn{keys}")
+  minutes = play(edit app, "\ro\r")
+  expect minutes.contains(verdict) and minutes.contains(count)
+  expect counted(minutes, "Macaques") == sums and app.game.relation(:macaques).favors == 3
+}
+
+test "favors that defeat a Speaker's motion are spent, and its door isn't brought up again" {
+  var app = palace_after(18, "\r\rn3")
+  seats = app.game.seats
+  minutes = play(edit app, "\ro\r")
+  expect minutes.contains("DEFEATED") and minutes.contains("9 aye 9 abstain 7 nay")
+  expect app.game.relation(:macaques).favors == 0 and app.game.seats == seats
+  expect play(edit app, "\rn\r").contains("The Howlers move:\n Give the Aqueduct to the Howlers.")
+}
+
+test "a wanted room that a Speaker wins keeps her promise, which is news once" {
+  var app = palace_after(9, "\r\rnp")
+  minutes = play(edit app, "\r\r")
+  expect minutes.contains("Give the Gallery to the Macaques.") and minutes.contains("CARRIED")
+  expect minutes.contains("15 aye 5 abstain 5 nay")
+  expect minutes.contains("An adult leaves the Capuchins for the Macaques")
+  expect minutes.contains("You've kept your word to the Macaques, so their pledge stands.")
+  expect not play(edit app, "\rn").contains("kept your word")
+}
+
+test "a family that she has wronged votes for what she opposes" {
+  var app = palace_after(4, "\rp")
+  for _ in 0..4 {
+    expect not play(edit app, "").contains("will bring a motion")
+    _ = play(edit app, "\rn")
+  }
+
+  silent = play(edit app, "\r")
+  expect silent.contains("Give the Aviary to the Capuchins.")
+  expect silent.contains("13 aye 7 abstain 5 nay")
+  expect play(edit app, "o").contains("16 aye 4 abstain 5 nay")
+  expect play(edit app, "o") == silent
+}
+
+test "her stand outlasts the minutes, the rules and q, but not a return to the day" {
+  silent = palace_after(8, "\r\rn\r")
+  var app = after_keys(silent, "o")
+  (key, page) = each(("m", "No vote has been held"), ("?", "WALKING"), ("q", "L E A V E"))
+  expect play(edit app, key).contains(page)
+  expect play(edit app, "\x1b").contains("You oppose it")
+  expect after_keys(after_keys(app, "\x1b"), "\r") == silent
+}
+
+test "in a restarted game, the Speakers begin afresh" {
+  ended = App { ..palace_after(8, "\r\rn\r\r\rn"), screen: :ending }
+  expect after_keys(ended, "r\r\rn\r") == palace_after(8, "\r\rn\r")
 }

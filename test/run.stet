@@ -9,13 +9,18 @@ import extra/tui
 const walkthrough: [(Str, Str)] = [
   ("\r", "10 hours until dusk"),
   ("dpaawds4\rwwd\r", "Night 1   CARRIED"),
-  ("\r5awd3sdada\rwwaa3\r", "You've kept your word to the Howlers"),
-  ("\rwpdasawswds\rwwddw\r", "Night 3   CARRIED"),
-  ("\ra5wddwsd4\raawww\r", "Night 4   CARRIED"),
-  ("\rswswaww\rd\r", "You've broken your word to the Capuchins"),
-  ("\nMAAA", "Night 2   CARRIED"),
-  ("\rsw1dass3as1\rwwddwwwwddd\r", "Night 6   CARRIED"),
-  ("\rwdwwdd", "You finished palace 1 in 6 nights, and the Royal Surveyor took 13."),
+  ("\r", "The Macaques will bring a motion at dusk"),
+  ("waswd3\ro\r", "Moved by the Macaques. You opposed it."),
+  ("\rwaa3\r", "You've kept your word to the Howlers"),
+  ("\rdpdsw\r\r", "Moved by the Howlers. You were silent."),
+  ("\r", "Night 3  Parliament is in session"),
+  ("\t\r", "Night 3   CARRIED"),
+  ("\raw\r\t\r", "Night 4   CARRIED"),
+  ("\rw5\r\r\rd\r", "You've broken your word to the Capuchins"),
+  ("\nMAAAAA", "Night 2   CARRIED"),
+  ("\rswd1ass3a\rO\r", "Night 6   DEFEATED"),
+  ("\r\t\t\t\t\t\t\r", "Night 6   CARRIED"),
+  ("\rspwdww4dd", "You finished palace 1 in 6 nights, and the Royal Surveyor took 13."),
 ]
 
 // Plays the program's output on `screen`, which is a terminal emulator, until that shows `text`.
