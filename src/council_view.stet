@@ -18,6 +18,12 @@ pub fn draw(edit page: Frame, game: Game, drafted: Draft) {
     :room(room, _) => map_view.point_at_room(edit page, room)
   }
 
+  // She comes here with a notice unheard only if its motion has lapsed.
+  if game.agenda is :notice(_) {
+    reason = debate.ruling_text(:shuts_her_away)
+    ink.put_prose(edit page, below, "The {game.speaker().title}' motion lapses: {reason}", ink.gold)
+  }
+
   if drafted.motion(game) is some(motion) {
     draw_forecast(edit page, game, motion)
   } else {

@@ -195,6 +195,17 @@ fn check_hearing(edit app: App, stand: Stand) -> List<Text> {
   before + after
 }
 
+fn check_lapse(edit app: App) {
+  row = squeezed(screen_of(edit app)[18])
+  if app.game.agenda is :notice(motion) {
+    mover = app.game.speaker().title
+    expect model.refusal_of(app.game, motion) == :shuts_her_away
+    expect row == "The {mover}' motion lapses: it would shut your camp away from the Courtyard."
+  } else {
+    expect row == ""
+  }
+}
+
 pub fn app_for(take game: Game) -> App {
   App { ..App.new(Challenge { number: 0, start: game, record: 10 }), cover: none }
 }
@@ -216,6 +227,7 @@ fn check_councils(seed: u32) -> List<Text> {
       shown.append(check_hearing(edit app, Stand.all[rng.below(2)]))
     }
 
+    check_lapse(edit app)
     for _ in 0..rng.below(4) { app.press(:tab) }
     for _ in 0..rng.below(3) { app.press(:char("wasd".char_list()[rng.below(4)])) }
     app.press(:char("12345".char_list()[rng.below(5)]))
@@ -233,8 +245,19 @@ test "those councils show every kind of result" {
   var shown = List<Text>()
   for seed in 0..20 { shown.append(check_councils(u32(seed))) }
   results: List<Text> = [
-    "CARRIED", "DEFEATED", "unknown", "abstain", "owe -", "repaid", "An adult leaves",
-    "broken your word", "You were silent.", "You opposed it.", "favors -", "stays as it was.",
+    "CARRIED",
+    "DEFEATED",
+    "unknown",
+    "abstain",
+    "owe -",
+    "repaid",
+    "An adult leaves",
+    "broken your word",
+    "You were silent.",
+    "You opposed it.",
+    "favors -",
+    "stays as it was.",
+    "Capuchins' motion lapses",
   ]
   expect results.filter(words => not shown.any(row => row.contains(words))) == []
 

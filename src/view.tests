@@ -436,3 +436,26 @@ test "in a restarted game, the Speakers begin afresh" {
   ended = App { ..palace_after(8, "\r\rn\r\r\rn"), screen: :ending }
   expect after_keys(ended, "r\r\rn\r") == palace_after(8, "\r\rn\r")
 }
+
+// She's in the Treasury, and the Macaques have given notice of shutting the door behind her.
+fn app_beyond_the_door() -> App { palace_after(13, "\rpw\rw\r\rw") }
+
+test "a motion that would shut her away lapses, and stands again if she walks back" {
+  var app = app_beyond_the_door()
+  council = play(edit app, "\r")
+  expect council.contains("Parliament is in session") and council.contains("Esc back")
+  expect council.contains("The Macaques' motion lapses: it would shut your camp away")
+  expect play(edit app, "\x1b").contains("The Macaques will bring a motion")
+  expect play(edit app, "s\r").contains("Shut the door between the Treasury and the Fig Court.")
+  minutes = play(edit app, "\r")
+  expect minutes.contains("CARRIED") and minutes.contains("19 aye 6 nay")
+  expect counted(minutes, "Langurs") == "0 0 +3"
+}
+
+test "a lapsed motion has no minutes, and may come again" {
+  var app = palace_after(23, "\r\rn")
+  notice = app.game.agenda
+  expect play(edit app, "a\r").contains("motion lapses")
+  expect play(edit app, "nd\rn\rn\rn\r").contains("Night 6  The Speaker has the floor")
+  expect app.game.agenda == notice and play(edit app, "m").contains("No vote has been held yet.")
+}
