@@ -246,7 +246,10 @@ fn App.propose(edit self, motion: Motion) {
 
 fn App.adjourn(edit self) {
   before = copy @game
-  @game.sleep()
+  @game.sleep() catch _ {
+    panic("her council opens only when no Speaker's motion is due")
+  }
+
   @screen = :day
   @message = story.dawn(before, @game, debate.promise_news(before, @game))
 }

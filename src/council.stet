@@ -162,9 +162,9 @@ spec fn has_come_true(warning: Warning?, dusk: Game, dawn: Game) -> Bool {
   }
 }
 
-// Puts a motion to the vote and ends the day, or fails as `forecast` does.
+// Puts a motion to the vote and ends the day, or fails as `forecast` or `sleep` does.
 pub fn Game.propose(edit self, motion: Motion) -> Minutes {
-  claim succeeds == is_in_order(motion, old self)
+  claim succeeds == (is_in_order(motion, old self) and not is_motion_due(old self))
   claim if fails { identical(self, old self) }
   claim if succeeds { has_dawned(old self, self) and @position == old @position }
   claim if succeeds {
@@ -200,6 +200,7 @@ pub fn Game.propose(edit self, motion: Motion) -> Minutes {
     has_come_true((old self).warning_for(motion), old self, self)
   }
 
+  if @due_motion() is not none { fail OutOfTurn.speaker_first }
   var minutes = Minutes { night: @day, vote: @forecast(motion) }
   if minutes.vote.is_carried() {
     @palace = @admit(motion)
@@ -214,7 +215,7 @@ pub fn Game.propose(edit self, motion: Motion) -> Minutes {
     }
   }
 
-  @sleep()
+  @begin_day()
   minutes
 }
 
@@ -228,9 +229,22 @@ spec fn has_dawned(before: Game, after: Game) -> Bool {
     and has_picked_up(lying, before, after)
 }
 
-// Ends the day. A peddler leaves a gift in the courtyard if there's none there, so she can never
-// run out of things to bargain with.
+// Passes the night with no motion of hers, or fails if the Speaker's has yet to be heard.
 pub fn Game.sleep(edit self) {
+  claim succeeds == not is_motion_due(old self)
+  claim if fails { identical(self, old self) } else { has_dawned(old self, self) }
+  claim @palace == old @palace and @seats == old @seats and @position == old @position
+  claim every family: Family {
+    @relation(family).favors == (old self).relation(family).favors
+  }
+
+  if @due_motion() is not none { fail OutOfTurn.speaker_first }
+  @begin_day()
+}
+
+// A peddler leaves a gift in the courtyard if there's none there, so she can never run out of
+// things to bargain with.
+fn Game.begin_day(edit self) {
   claim @palace == old @palace and @seats == old @seats and @position == old @position
   claim has_dawned(old self, self)
   claim every family: Family {

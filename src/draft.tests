@@ -7,7 +7,7 @@ test "Tab comes to every door that she knows, and to no other" (seed: u32) {
   var game = Game.new(samples.disorderly_setup(edit rng))
   for _ in 0..10 {
     samples.wander(edit game, edit rng)
-    game.sleep()
+    samples.pass_night(edit game)
   }
 
   var drafted = Draft.room(game.position, none), offered = List<Motion?>()

@@ -68,8 +68,8 @@ pub type Game {
     @palace == old @palace and @seats == old @seats
   }
   claim every method except [walk] { @position == old @position }
-  claim every method except [propose, sleep] { @day == old @day }
-  claim every method except [walk, propose, sleep] { @hours == old @hours }
+  claim every method except [propose, sleep, begin_day] { @day == old @day }
+  claim every method except [walk, propose, sleep, begin_day] { @hours == old @hours }
   claim every method except [give, propose, hear_speaker] {
     every i in 0..family_count { @relations[i].favors == (old @relations)[i].favors }
   }

@@ -1,3 +1,4 @@
+import ./challenge { Challenge }
 import ./family { Amounts }
 import ./samples { sample_setup }
 
@@ -136,4 +137,14 @@ test "each dawn brings a new Speaker, and a gift that waits in the courtyard" {
   expect game.speaker() is :tamarins and game.satchel.sum() == 1
   game.walk(:south)
   expect game.relation(:tamarins).is_met and game.satchel.sum() == 2
+}
+
+test "she can neither pass nor propose until the Speaker's motion has been heard" {
+  var game = Challenge.new(8).start
+  game.sleep()
+  expect game.sleep() fails :speaker_first
+  expect game.propose(:shut(16, 17)) fails OutOfTurn.speaker_first
+  _ = game.hear_speaker(each(Stand.all))
+  expect game.hear_speaker(:silent) fails OutOfTurn.no_motion_due
+  expect game.propose(:shut(16, 17)).night == 2
 }

@@ -1,7 +1,11 @@
 // The vote on a Speaker's motion, which comes before her own council.
 part of game
 
-pub type OutOfTurn = no_motion_due
+pub type OutOfTurn = no_motion_due | speaker_first
+
+pub spec fn is_motion_due(game: Game) -> Bool {
+  game.agenda is :notice(motion) and not would_shut_her_away(motion, game)
+}
 
 // The Speaker's motion that would be heard if dusk fell now. It lapses if it would shut her camp
 // away from the courtyard.

@@ -2,15 +2,17 @@
 // too slow to be a strategy, and the program never calls it.
 //
 // For each shut door, she goes to look at it, returns to the courtyard, and passes the peddler's
-// gifts on to the Speakers until every family owes her more than the door would cost it.
+// gifts on to the Speakers until every family owes her more than the door would cost it. Whenever
+// a Speaker's motion comes up, she sits through it in silence and starts again. The Speakers run
+// out of doors and rooms in the end.
 import ./family { Family, Gift, family_count }
-import ./game { Game, pledge_favors }
+import ./game { Game, OutOfTurn, is_motion_due, pledge_favors }
 import ./grid { Direction, Room, courtyard, throne_room }
 import ./palace { Palace, is_enacted }
 import ./route { is_way_in, leads }
 import ./vote
 
-// Each function here is proved never to fail, with this or with any of the game's refusals.
+// `win` is proved never to fail, and its helpers to fail only when a Speaker's motion is due.
 type Stuck {}
 
 // Game claims that there's always such a `way`.
@@ -18,6 +20,23 @@ pub fn win(edit game: Game, way: [Room]) {
   proved require is_way_in(game.palace, way)
   claim terminates
   claim succeeds and game.position == throne_room and game.is_won()
+
+  loop {
+    decreases game.unvoted.size
+    invariant is_way_in(game.palace, way)
+
+    attempt(edit game, way) catch OutOfTurn(_) {
+      _ = game.hear_speaker(:silent)
+      game.sleep()
+      continue
+    }
+
+    return
+  }
+}
+
+fn attempt(edit game: Game, way: [Room]) {
+  proved require is_way_in(game.palace, way)
 
   for at in 1..way.size {
     invariant is_way_in(game.palace, way)

@@ -16,7 +16,7 @@ test "the last resort wins after foolish play in a disorderly palace" (seed: u32
   var game = Game.new(samples.disorderly_setup(edit rng))
   for _ in 0..30 {
     samples.wander(edit game, edit rng)
-    _ = game.propose(samples.any_motion(edit rng)) catch _ { game.sleep() }
+    samples.spend_night(edit game, edit rng)
   }
 
   win(edit game, way_in(game.palace))

@@ -73,7 +73,7 @@ test "a room's name has its holder's color, and fades just where the family does
   var game = Game.new(samples.disorderly_setup(edit rng))
   for _ in 0..rng.below(10) {
     samples.wander(edit game, edit rng)
-    game.sleep()
+    samples.pass_night(edit game)
   }
 
   check_names(game, none)

@@ -2,7 +2,7 @@
 // logic with it.
 import random
 import ./family { Amounts, Family }
-import ./game { Game, Minutes, Ruling }
+import ./game { Game, Minutes, OutOfTurn, Ruling }
 import ./grid { Room, courtyard, throne_room }
 import ./palace { Motion, Objection, Palace }
 import ./ruins
@@ -235,6 +235,7 @@ fn check_council(edit game: Game, motion: Motion) -> Outcome {
     reason = match e {
       Objection(objection) => objection.name
       Ruling(ruling) => ruling.name
+      OutOfTurn(turn) => turn.name
     }
 
     refusal = Refusal.from_name(reason) else panic("the model doesn't know of {reason}")

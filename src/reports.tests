@@ -289,7 +289,7 @@ fn game_with_three_pledges() -> Game {
   }
 
   setup.wishes[Int(Family.tamarins)].wanted_rooms = [12]
-  var game = Game.new(setup)
+  var game = samples.game_without_notices(setup)
   _ = game.collect_pledge()
   for _ in 0..28 {
     game.sleep()

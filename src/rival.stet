@@ -9,6 +9,8 @@ import ./vote { Ballot, Vote }
 
 // Plays the game to its end, and returns it.
 pub fn finish(take game: Game) -> Game {
+  require not game.speakers_may_move
+
   while not game.is_won() { take_turn(edit game) }
   game
 }
@@ -32,6 +34,10 @@ fn take_turn(edit game: Game) {
 
 fn forecast(game: Game, opening: Motion) -> Vote {
   game.forecast(opening) catch _ { panic("opening a shut door on the map is always in order") }
+}
+
+fn sleep(edit game: Game) {
+  game.sleep() catch _ { panic("he faces no Speakers' motions") }
 }
 
 // The shut doors that would bring him a vote nearer to the throne, each with his side first.
@@ -97,8 +103,8 @@ fn head_for(edit game: Game, rooms: [Room]) {
   way_back =
     route.find(game.palace, game.position, courtyard) else panic("there's always a way back")
   way = routes.min_by(each => each.size) else way_back
-  [here, next, ..] = way else return game.sleep()
-  if game.hours_to_enter(next) > game.hours { return game.sleep() }
+  [here, next, ..] = way else return sleep(edit game)
+  if game.hours_to_enter(next) > game.hours { return sleep(edit game) }
 
   direction = Direction.all.first_where(each => grid.neighbor(here, each) == some(next))
     else panic("a route's rooms are side by side")

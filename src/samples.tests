@@ -16,6 +16,7 @@ import ./grid
 import ./palace { Chamber, Motion, Palace }
 import ./ruins
 import ./seats { Seats }
+import ./vote { Stand }
 
 pub fn sample_palace() -> Palace {
   var built = Palace {}
@@ -116,6 +117,22 @@ pub fn wander(edit game: Game, edit rng: random.Rng) {
       _ = game.collect_pledge() catch _ {}
     }
   }
+}
+
+// Takes either stand on any Speaker's motion, and then proposes something or passes.
+pub fn spend_night(edit game: Game, edit rng: random.Rng) {
+  if game.due_motion() is not none { _ = game.hear_speaker(Stand.all[rng.below(2)]) }
+  _ = game.propose(any_motion(edit rng)) catch _ { game.sleep() }
+}
+
+// Sits through any Speaker's motion in silence, and makes none of her own.
+pub fn pass_night(edit game: Game) {
+  if game.due_motion() is not none { _ = game.hear_speaker(:silent) }
+  game.sleep()
+}
+
+pub fn game_without_notices(setup: Setup) -> Game {
+  Game.new(Setup { ..setup, speakers_may_move: false })
 }
 
 // Returns a motion that may or may not be in order.

@@ -309,8 +309,11 @@ test "the busiest mornings in the courtyard fit in the message's rows" (number: 
     var app = copy start
     for char in "\rp{day.repeat(4)}".chars {
       app.press(if char == '\r' { :enter } else { :char(char) })
+      while app.screen is :hearing(_) | :minutes(_, _) { app.press(:enter) }
       expect ink.prose_rows(app.message) <= day_view.message_rows
     }
+
+    expect app.game.day == 5
   }
 }
 
