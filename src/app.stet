@@ -4,7 +4,7 @@ import ./challenge { Challenge }
 import ./debate
 import ./draft { Draft }
 import ./family { Family, Gift }
-import ./game { Game, Minutes }
+import ./game { Game, Minutes, is_motion_due }
 import ./grid { Direction, Room }
 import ./pages { Chapter }
 import ./palace { Motion, is_enacted }
@@ -59,17 +59,34 @@ fn numbered<T: Copy>(key: Key, items: [T]) -> T? {
   items.get(Int(try char.to_digit(10)) - 1)
 }
 
-// Says that the key has put the motion that she was pointing at to the vote, and that the minutes
-// now on the screen have the vote that was forecast for it.
+// Says that the key has put the motion on her screen to the vote, whether it's the one that she was
+// pointing at or the one in the Speaker's notice, and that the minutes now on the screen have the
+// vote that was forecast for it.
 spec fn has_held_vote(key: Key, before: App, after: App) -> Bool {
   key is :enter
     and before.cover is none
     and before.reading is none
-    and before.screen is :council(drafted)
-    and drafted.motion(before.game) is some(motion)
-    and before.game.forecast(motion) returns forecast
     and after.screen is :minutes(minutes, _)
-    and minutes.vote == forecast
+    and match before.screen {
+      :council(drafted) => drafted.motion(before.game) is some(motion)
+        and before.game.forecast(motion) returns forecast
+        and minutes.vote == forecast
+        and minutes.mover is :mapmaker
+      :hearing(stand) => before.game.agenda == :notice(minutes.vote.motion)
+        and before.game.speakers_forecast(stand) == some(minutes.vote)
+        and minutes.mover == :speaker(before.game.speaker(), stand)
+      else => false
+    }
+}
+
+// Says that the Speaker's motion is heard before hers, and that the day is over once it has been.
+spec fn keeps_order_of_business(app: App) -> Bool {
+  match app.screen {
+    :day => app.game.agenda is not :heard
+    :hearing(_) => is_motion_due(app.game)
+    :council(_) => not is_motion_due(app.game)
+    :minutes(_, _) | :ending => true
+  }
 }
 
 // Says that the minutes on the screen are of a carried motion, which is all that changed the
@@ -96,7 +113,7 @@ spec fn reads_what_exists(app: App) -> Bool {
 }
 
 pub fn App.press(edit self, key: Key) {
-  // Until the game ends, no key changes the palace except by the motion that she's pointing at.
+  // Until the game ends, no key changes the palace except by the motion on her screen.
   claim if old @screen is not :ending and @game.palace != (old @game).palace {
     has_held_vote(key, old self, self) and shows_enactment(old self, self)
   }
@@ -127,6 +144,9 @@ pub fn App.press(edit self, key: Key) {
   }
 
   claim if reads_what_exists(old self) { reads_what_exists(self) }
+  claim if keeps_order_of_business(old self) and not starts_new_game(key, old self) {
+    keeps_order_of_business(self)
+  }
 
   if key is :char('q') { return @ask_to_leave() }
   if key is :char('?') {

@@ -29,10 +29,10 @@ pub fn Game.has_mapped(self, motion: Motion) -> Bool {
   }
 }
 
-spec fn is_on_her_map(motion: Motion, game: Game) -> Bool {
+spec fn is_on_her_map(motion: Motion, map: [Mapping; room_count]) -> Bool {
   match motion {
-    :open(a, b) | :shut(a, b) => [game.map[a], game.map[b]].has(:visited)
-    :grant(room, _) => game.map[room] is :glimpsed | :visited
+    :open(a, b) | :shut(a, b) => [map[a], map[b]].has(:visited)
+    :grant(room, _) => map[room] is :glimpsed | :visited
   }
 }
 
@@ -41,7 +41,7 @@ spec fn would_shut_her_away(motion: Motion, game: Game) -> Bool {
 }
 
 pub spec fn is_in_order(motion: Motion, game: Game) -> Bool {
-  is_on_her_map(motion, game)
+  is_on_her_map(motion, game.map)
     and objection_to(motion, game.palace) is none
     and not would_shut_her_away(motion, game)
 }
@@ -78,7 +78,7 @@ fn Game.ballot(self, family: Family, changed: Palace) -> Ballot {
 pub fn Game.forecast(self, motion: Motion) -> Vote {
   // Every motion that's in order is heard, and the reason that's given for refusing one is true.
   claim succeeds == is_in_order(motion, self)
-  claim (fails Ruling.not_on_her_map) == not is_on_her_map(motion, self)
+  claim (fails Ruling.not_on_her_map) == not is_on_her_map(motion, @map)
   claim if fails Ruling.shuts_her_away { would_shut_her_away(motion, self) }
   claim if fails Objection(objection) { objection_to(motion, @palace) == some(objection) }
 
@@ -168,7 +168,9 @@ pub fn Game.propose(edit self, motion: Motion) -> Minutes {
   claim if fails { identical(self, old self) }
   claim if succeeds { has_dawned(old self, self) and @position == old @position }
   claim if succeeds {
-    result.vote == (old self).forecast(motion) and result.night == old @day
+    result.vote == (old self).forecast(motion)
+      and result.night == old @day
+      and result.mover is :mapmaker
   }
 
   claim if succeeds and result.vote.is_carried() { is_enacted(motion, old @palace, @palace) }
@@ -202,6 +204,7 @@ pub fn Game.propose(edit self, motion: Motion) -> Minutes {
 
   if @due_motion() is not none { fail OutOfTurn.speaker_first }
   var minutes = Minutes { night: @day, vote: @forecast(motion) }
+  @agenda = :clear  // Any notice has lapsed.
   if minutes.vote.is_carried() {
     @palace = @admit(motion)
     minutes.defection = @seats.follow_fortune(minutes.vote)
@@ -225,6 +228,7 @@ spec fn has_dawned(before: Game, after: Game) -> Bool {
   lying[courtyard] = lying[courtyard] else Gift.all[after.day % gift_kinds]
   after.day == before.day + 1
     and after.hours == 10
+    and after.agenda is not :heard
     and has_looked_around(before, after)
     and has_picked_up(lying, before, after)
 }

@@ -56,6 +56,16 @@ pub type Game {
   // **The way in.** Only doors keep her from the throne room, and last_resort.stet proves that she
   // can always get them opened.
   claim has_way_in(@palace)
+  // Only where she camps can put a motion out of order once the Speaker has given notice of it.
+  claim if @agenda is :notice(motion) {
+    is_on_her_map(motion, @map) and objection_to(motion, @palace) is none
+  }
+  claim if @agenda is :notice(motion) {
+    @unvoted.has(motion.subject()) and is_speakers_business(motion, @palace, @wishes)
+  }
+  claim every subject in @unvoted {
+    if subject is :door(a, b) { a < b }
+  }
   // No wall is ever built or pulled down.
   claim every method {
     every a: Room, b: Room {
@@ -63,7 +73,11 @@ pub type Game {
     }
   }
   // Each thing changes only by the actions that are listed for it, whatever is added later.
-  claim every method { @wishes == old @wishes }
+  claim every method {
+    @wishes == old @wishes and @speakers_may_move == old @speakers_may_move
+  }
+  claim every method except [hear_speaker] { @unvoted == old @unvoted }
+  claim every method except [hear_speaker, propose, sleep, begin_day] { @agenda == old @agenda }
   claim every method except [propose, hear_speaker] {
     @palace == old @palace and @seats == old @seats
   }

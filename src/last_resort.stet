@@ -6,7 +6,7 @@
 // a Speaker's motion comes up, she sits through it in silence and starts again. The Speakers run
 // out of doors and rooms in the end.
 import ./family { Family, Gift, family_count }
-import ./game { Game, OutOfTurn, is_motion_due, pledge_favors }
+import ./game { Game, is_motion_due, pledge_favors }
 import ./grid { Direction, Room, courtyard, throne_room }
 import ./palace { Palace, is_enacted }
 import ./route { is_way_in, leads }
@@ -25,7 +25,7 @@ pub fn win(edit game: Game, way: [Room]) {
     decreases game.unvoted.size
     invariant is_way_in(game.palace, way)
 
-    attempt(edit game, way) catch OutOfTurn(_) {
+    attempt(edit game, way) catch _ {
       _ = game.hear_speaker(:silent)
       game.sleep()
       continue
@@ -37,9 +37,11 @@ pub fn win(edit game: Game, way: [Room]) {
 
 fn attempt(edit game: Game, way: [Room]) {
   proved require is_way_in(game.palace, way)
+  claim game.unvoted == (old game).unvoted and is_way_in(game.palace, way)
+  claim if succeeds { game.position == throne_room } else { is_motion_due(game) }
 
   for at in 1..way.size {
-    invariant is_way_in(game.palace, way)
+    invariant game.unvoted == (old game).unvoted and is_way_in(game.palace, way)
 
     // Buying a door never shuts one that she has already passed.
     invariant every i in 1..at { game.palace.is_open(way[i - 1], way[i]) }
@@ -57,13 +59,17 @@ fn attempt(edit game: Game, way: [Room]) {
 }
 
 spec fn has_lost_no_ground(before: Game, after: Game) -> Bool {
-  after.palace == before.palace and after.wishes == before.wishes and every room: Room {
-    if before.map[room] is :visited { after.map[room] is :visited }
-  }
+  after.palace == before.palace
+    and after.wishes == before.wishes
+    and after.unvoted == before.unvoted
+    and every room: Room {
+      if before.map[room] is :visited { after.map[room] is :visited }
+    }
 }
 
 fn go_to_courtyard(edit game: Game) {
-  claim succeeds and game.position == courtyard and has_lost_no_ground(old game, game)
+  claim if succeeds { game.position == courtyard } else { is_motion_due(game) }
+  claim has_lost_no_ground(old game, game)
 
   way_back = route.find(game.palace, game.position, courtyard) else fail Stuck {}
   follow(edit game, way_back, courtyard)
@@ -72,7 +78,12 @@ fn go_to_courtyard(edit game: Game) {
 // She sleeps in every room, so that there's always daylight for the next step.
 fn follow(edit game: Game, rooms: [Room], end: Room) {
   proved require leads(game.palace, rooms, game.position, end)
-  claim succeeds and game.position == end and game.map[end] is :visited
+  claim if succeeds {
+    game.position == end and game.map[end] is :visited
+  } else {
+    is_motion_due(game)
+  }
+
   claim has_lost_no_ground(old game, game)
 
   game.sleep()
@@ -96,7 +107,9 @@ fn direction_to(here: Room, next: Room) -> Direction {
 fn buy_door(edit game: Game, near: Room, far: Room) {
   proved require game.position == courtyard and game.map[near] is :visited
   proved require game.palace.between(near, far) is :shut_door
-  claim succeeds and is_enacted(:open(near, far), (old game).palace, game.palace)
+  claim game.unvoted == (old game).unvoted
+  claim if succeeds { is_enacted(:open(near, far), (old game).palace, game.palace) }
+  claim if fails { is_motion_due(game) and game.palace == (old game).palace }
 
   ballots = game.forecast(:open(near, far)).ballots
   loser = ballots.min_by(ballot => ballot.gain()) else fail Stuck {}
@@ -110,8 +123,9 @@ fn buy_door(edit game: Game, near: Room, far: Room) {
 
 fn earn_favors(edit game: Game, wanted: Int) {
   proved require game.position == courtyard
-  claim succeeds and game.position == courtyard and has_lost_no_ground(old game, game)
-  claim every family: Family { game.relation(family).favors >= wanted }
+  claim game.position == courtyard and has_lost_no_ground(old game, game)
+  claim succeeds or is_motion_due(game)
+  claim fails or every family: Family { game.relation(family).favors >= wanted }
 
   for earned in 0..wanted {
     invariant every family: Family { game.relation(family).favors >= earned }
@@ -122,8 +136,9 @@ fn earn_favors(edit game: Game, wanted: Int) {
 
 fn court_every_speaker(edit game: Game) {
   proved require game.position == courtyard
-  claim succeeds and game.position == courtyard and has_lost_no_ground(old game, game)
-  claim every family: Family {
+  claim game.position == courtyard and has_lost_no_ground(old game, game)
+  claim succeeds or is_motion_due(game)
+  claim fails or every family: Family {
     game.relation(family).favors > (old game).relation(family).favors
   }
 
@@ -140,9 +155,10 @@ fn court_every_speaker(edit game: Game) {
 
 fn court_next_speaker(edit game: Game) {
   proved require game.position == courtyard
-  claim succeeds and game.position == courtyard and has_lost_no_ground(old game, game)
-  claim game.day == (old game).day + 1
-  claim every family: Family {
+  claim game.position == courtyard and has_lost_no_ground(old game, game)
+  claim succeeds or is_motion_due(game)
+  claim fails or game.day == (old game).day + 1
+  claim fails or every family: Family {
     game.relation(family).favors
       >= (old game).relation(family).favors + Int(family == game.speaker())
   }

@@ -31,6 +31,10 @@ pub fn Motion.subject(self) -> Subject {
 
 // Every room, and every place where there could be a door.
 pub fn all_subjects() -> List<Subject> {
+  claim every subject in result {
+    if subject is :door(a, b) { a < b }
+  }
+
   grid.adjoining_pairs().map(((a, b)) => Subject.door(a, b))
     + grid.all_rooms().map(room => Subject.room(room))
 }

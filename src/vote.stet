@@ -70,6 +70,9 @@ pub fn Ballot.relies_on_favors(self) -> Bool {
 
 // True if the family doesn't vote aye, but would have without the favors that it owes.
 pub fn Ballot.is_held_back_by_favors(self) -> Bool {
+  spec without_favors = change_in_worth(self) + @pledge
+  claim result == (without_favors + @favors <= 0 < without_favors)
+
   @stance() is not :aye and @gain() + @pledge > 0
 }
 
