@@ -222,13 +222,14 @@ pub fn Game.propose(edit self, motion: Motion) -> Minutes {
   minutes
 }
 
-// Says that the next day has begun, with all its daylight, a new Speaker and the peddler's gift.
+// Says that the next day has begun, with all its daylight, a new Speaker, any notice and the
+// peddler's gift.
 spec fn has_dawned(before: Game, after: Game) -> Bool {
   var lying = before.loose_gifts
   lying[courtyard] = lying[courtyard] else Gift.all[after.day % gift_kinds]
   after.day == before.day + 1
     and after.hours == 10
-    and after.agenda is not :heard
+    and has_right_notice(after)
     and has_looked_around(before, after)
     and has_picked_up(lying, before, after)
 }

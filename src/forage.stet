@@ -35,6 +35,14 @@ spec fn portion(palace: Palace, family: Family, room: Int, resource: Resource) -
   palace.rooms[room].yield.get(resource) / Family.all.count(other => reaches(palace, other, room))
 }
 
+// What all of a family's shares are worth to it.
+pub spec fn worth_to(family: Family, tastes: Amounts, palace: Palace) -> Int {
+  rooms = range_list(0, room_count)
+  rooms.sum(room => portion(palace, family, room, :fruit)) * tastes.fruit
+    + rooms.sum(room => portion(palace, family, room, :water)) * tastes.water
+    + rooms.sum(room => portion(palace, family, room, :shade)) * tastes.shade
+}
+
 // A room's yield is split equally among the families that reach it, rounding down.
 fn share(palace: Palace, family: Family, room: Room) -> Amounts {
   claim result.fruit == portion(palace, family, room, :fruit)

@@ -9,7 +9,7 @@ import ./palace {
   Motion, Objection, Palace, Subject, houses_every_family, is_enacted, objection_to,
 }
 import ./route { has_way_in, is_connected }
-import ./seats { Defection, Seats, follows_fortune }
+import ./seats { Defection, Seats, follows_fortune, seat_count }
 import ./vote { Ballot, Mover, Stand, Vote }
 
 pub const daylight_hours = 10
@@ -95,6 +95,7 @@ pub fn Game.new(setup: Setup) -> Game {
   require Family.all.all(family => setup.palace.houses(family))
   require setup.palace.has_common_ground()
   proved require has_way_in(setup.palace)
+  claim result.agenda is :clear and result.unvoted == palace.all_subjects()
 
   proof route.route_connects(setup.palace, [courtyard], courtyard, courtyard)
   var game = Game {

@@ -54,6 +54,9 @@ pub fn neighbors(room: Room) -> List<Room> {
 
 // Every two rooms that are side by side, once each.
 pub fn adjoining_pairs() -> List<(Room, Room)> {
+  claim every a: Room, b: Room { result.has((a, b)) == (a < b and distance(a, b) == 1) }
+
+  prove every room: Room { all_rooms()[room] == room }
   all_rooms().flat_map(a => neighbors(a).filter(b => a < b).map(b => (a, b)))
 }
 

@@ -31,6 +31,11 @@ pub fn Motion.subject(self) -> Subject {
 
 // Every room, and every place where there could be a door.
 pub fn all_subjects() -> List<Subject> {
+  claim every room: Room { result.has(:room(room)) }
+  claim every a: Room, b: Room {
+    if a < b and grid.distance(a, b) == 1 { result.has(:door(a, b)) }
+  }
+
   claim every subject in result {
     if subject is :door(a, b) { a < b }
   }
