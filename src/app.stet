@@ -175,7 +175,7 @@ fn App.press_on_cover(edit self, key: Key, cover: Cover) {
   if cover is :leaving and key is :char('y') { @has_quit = true }
   if key is :escape or (cover is :leaving and key is :char('n')) { @cover = none }
   if key is :enter | :char(' ') {
-    @cover = if cover is :rules(:by_day) { :rules(:at_dusk) } else { none }
+    @cover = if cover is :rules(shown) and shown.next() is some(next) { :rules(next) } else { none }
   }
 }
 

@@ -49,7 +49,9 @@ pub fn draw_title(edit page: Frame, challenge: Challenge) {
   ink.put_keys(edit page, [("Enter", "begin"), ("?", "rules"), ("q", "quit")])
 }
 
-pub type Chapter = by_day | at_dusk
+pub type Chapter = by_day | at_dusk | speakers
+
+pub fn Chapter.next(self) -> Chapter? { Chapter.all.get(Int(self) + 1) }
 
 const day_rules = """
   WALKING  A step takes an hour, or two into the room of a family that owes you
@@ -65,7 +67,7 @@ const day_rules = """
   peddler leaves a gift in the Courtyard, unless one is still lying there.
 
   PLEDGES  Press p to promise a family one of its ♥ rooms within {nights_to_keep_promise} nights. It
-  pledges {pledge_favors} favors to every motion from now on, and these never run out. But if
+  pledges {pledge_favors} favors to every motion of yours, and these never run out. But if
   you're late, it counts {pledge_favors} against you until you deliver. If it's later left
   with no ♥ room, you owe it one again. While a promise is waiting, only a
   family that already has a ♥ room will pledge.
@@ -92,10 +94,31 @@ const dusk_rules = """
   vote again, and ← or → for earlier and later ones. Reading takes no time.
   """
 
+const speakers_rules = """
+  NOTICE  From day 2, the Speaker may give notice at dawn of a motion that you
+  could make, and that profits families with 13 adults, its own among them. It
+  prefers a door to a room for itself, and then its greatest gain. It never
+  touches the throne room's doors, a ♥ room whose holder wants it, or a door or
+  room that a Speaker has put to a vote before. Arrows mark it on your map.
+
+  HEARING  Enter shows that motion, and you can't skip its vote. If you're
+  silent, only gains count. Press o to oppose it, and favors and pledges are
+  subtracted, so a broken promise adds {pledge_favors}. It needs 13 ayes.
+
+  AFTERWARD  If it carries, an adult moves as usual, no favors are spent, and a
+  ♥ room that's won keeps your promise. If it's defeated, a family that your
+  gifts kept from voting aye has repaid them all. Your own council follows, and
+  you can't go back to the day.
+
+  LAPSING  If it would shut your camp away from the Courtyard, it lapses, with
+  no vote. It stands again if you walk back, and may come up on another day.
+  """
+
 pub fn draw_rules(edit page: Frame, chapter: Chapter) {
   (heading, rules, next) = match chapter {
     :by_day => ("B Y   D A Y", day_rules, "next page")
-    :at_dusk => ("A T   D U S K", dusk_rules, "play")
+    :at_dusk => ("A T   D U S K", dusk_rules, "next page")
+    :speakers => ("T H E   S P E A K E R S", speakers_rules, "play")
   }
 
   draw_heading(edit page, heading)

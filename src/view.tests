@@ -93,9 +93,11 @@ test "she can go back to her day, or pass the night without a motion" {
   expect screen_after("p\rn\rn\rn").contains("You've broken your word to the Langurs")
 }
 
-test "the rules have two pages, and leave her draft as it was" {
+test "the rules have three pages, and leave her draft as it was" {
   expect screen_after("?").contains("PLEDGES") and screen_after("?\r").contains("VOTING")
-  expect screen_after("w\r\t?" + each("\r\r", "\x1b")) == screen_after("w\r\t")
+  last = screen_after("?\r\r").lines()
+  expect last[3].starts_with(" NOTICE") and last[19].ends_with("may come up on another day.")
+  expect screen_after("w\r\t?" + each("\r\r\r", "\x1b")) == screen_after("w\r\t")
 }
 
 test "q asks first once she has begun" {
@@ -136,7 +138,7 @@ fn after_keys(take app: App, keys: Str) -> App {
 
 fn app_on_each_screen() -> List<App> {
   three_votes = "w" + "\r\t\r\r".repeat(3)
-  var apps = ["", "?", "?\r", "dq", "w\r", "w\r\t\r", "m", "{three_votes}ma"].map(
+  var apps = ["", "?", "?\r", "?\r\r", "dq", "w\r", "w\r\t\r", "m", "{three_votes}ma"].map(
     keys => after_keys(sample_app(), keys)
   )
   for keys in ["\r\rn\r", "\r\rn\r\r"] { apps.push(palace_after(8, keys)) }
@@ -259,7 +261,7 @@ test "a new or restarted game has no minutes" {
 
 test "the rules and the question on quitting return to the page that she was reading" {
   reading = after_keys(app_with_promise_kept(), "sp\rddw4\r\rma")
-  expect after_keys(reading, each("?\r\r", "?d\x1b", "qn", "q\r")) == reading
+  expect after_keys(reading, each("?\r\r\r", "?d\x1b", "qn", "q\r")) == reading
 }
 
 test "m does nothing on other screens" {
