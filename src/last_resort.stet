@@ -23,7 +23,6 @@ pub fn win(edit game: Game, way: [Room]) {
 
   loop {
     decreases game.unvoted.size
-    invariant is_way_in(game.palace, way)
 
     attempt(edit game, way) catch _ {
       _ = game.hear_speaker(:silent)

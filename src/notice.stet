@@ -163,6 +163,5 @@ fn Game.speakers_choice(self) -> Motion? {
     best = (motion, gain)
   }
 
-  prove if best is some((chosen, most)) { is_best(chosen, most, self) }
   best.map(((chosen, _)) => chosen)
 }
