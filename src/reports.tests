@@ -191,7 +191,9 @@ fn check_hearing(edit app: App, stand: Stand) -> List<Text> {
     expect row.contains(if stand is :opposed { "oppose" } else { "silent" })
   }
 
-  app.press(:enter)
+  press_keys(edit app, "\rm")
+  expect screen_of(edit app)[..23] == after[..23]
+  app.press(:escape)
   before + after
 }
 
