@@ -1,7 +1,7 @@
 # Notes
 
 ## Open questions
-None.
+- What should `b` do once a vote has shut a door on her thread? That can happen whenever there's another way round. The ticket has the thread lie where it is and `b` follow it, but rule 5 keeps her from passing a shut door. For now `b` is refused, and names the door. The thread could instead be laid afresh along an open way.
 
 ## Rules that must always hold
 1. No decision shuts me away from the council courtyard.
@@ -15,6 +15,8 @@ None.
 9. Old minutes always say what they said on their night.
 10. Reading the minutes changes nothing in my game.
 11. The Speakers bring each door or room to a vote at most once in a game.
+12. My thread always runs from the Courtyard to my room, and through no room twice.
+13. Whenever `b` moves me, I end in the Courtyard, having spent exactly one hour for each room that I entered.
 
 ## Other rules
 - She camps where dusk finds her, and a motion that would cut her camp off from the courtyard is out of order.
@@ -32,5 +34,8 @@ None.
 - `m` does nothing on the minutes of the vote that has just been held, or at the ending.
 - A promise that breaks on a passed night is announced at dawn, and is in no minutes.
 - A family's favors and its broken promise are added together to decide whether it slows her down.
+- A door that's shut on her thread leaves the thread where it is. `b` is refused until that door is opened, or she has wound the thread in past it. She's told of the first such door that she'd come to, unless she also has too few hours, when she's told that instead.
+- On the map, a shut door that the thread runs through has a `·` on gold, between two `▒`.
+- After `b`, "You follow your thread back." takes the place of the Courtyard's description, and the rest of the message is a step's.
 - The game ends when she walks into the throne room, and not when its door opens.
 - Only palaces that take the Royal Surveyor 10 to 14 nights are offered. So a change to the rules, or to how he plays, can change which palace a number gives.
