@@ -1,6 +1,6 @@
 // One expedition into the palace: where the mapmaker is, what she knows, and how she stands with
 // each family. The parts have what she can do.
-part bargaining, council, hearing, notice, walking
+part bargaining, council, hearing, notice, thread, walking
 
 import ./family { Family, Gift, Wishes, family_count, gift_kinds }
 import ./forage
@@ -42,6 +42,7 @@ pub type Game {
   pub readonly loose_gifts: [Gift?; room_count],
   pub readonly satchel: [Size; gift_kinds] = [0; gift_kinds],
   pub readonly position: Room = courtyard,
+  pub readonly thread: List<Room> = [courtyard],  // the rooms that it runs through, ending in hers
   pub readonly day: Int = 1,
   pub readonly hours: Int = daylight_hours,
   pub readonly speakers_may_move: Bool,

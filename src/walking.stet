@@ -54,6 +54,7 @@ pub fn Game.walk(edit self, direction: Direction) {
   if cost > @hours { fail Obstacle.too_dark }
 
   proof route.can_step_back(@palace, @position, next, courtyard)
+  @thread = thread_after_step(@thread, next)
   @position = next
   @hours -= cost
   @look_around()
