@@ -18,6 +18,7 @@ pub fn draw(edit page: Frame, app: App) {
   page.append(" {game.hours.with_noun("hour", "hours")} until dusk", ink.soft)
 
   map_view.draw(edit page, game, app.highlighted)
+  map_view.draw_thread(edit page, game)
   map_view.draw_legend(edit page)
   if game.agenda is :notice(motion) {
     map_view.draw_banner(edit page, "The {game.speaker().title} will bring a motion at dusk")

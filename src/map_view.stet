@@ -88,6 +88,25 @@ fn draw_barrier(edit page: Frame, a: Room, b: Room, barrier: Barrier) {
   }
 }
 
+// A door that has been shut on the thread still has to look shut. In a side wall the thread takes
+// the door's only cell, so that door is drawn taller.
+pub fn draw_thread(edit page: Frame, game: Game) {
+  for at in 1..game.thread.size {
+    (a, b) = (game.thread[at - 1], game.thread[at])
+    (x, y, width) = doorway(a, b)
+    is_shut = not game.palace.is_open(a, b)
+    page.put(
+      x + width / 2,
+      y,
+      "·",
+      if is_shut { ink.inverted(ink.gold) } else { ink.bold(ink.plain) },
+    )
+    if is_shut and width == 1 {
+      for row in [y - 1, y + 1] { page.put(x, row, "▒", ink.gold) }
+    }
+  }
+}
+
 fn draw_room(edit page: Frame, game: Game, room: Room, highlighted: Family?) {
   (x, y) = corner_of(room)
   chamber = game.palace.rooms[room]

@@ -324,9 +324,11 @@ fn palace_after(number: u32, keys: Str) -> App { after_keys(App.new(Challenge.ne
 
 test "a Speaker's notice shows all day, with its door marked" {
   var app = palace_after(8, "\r\rn")
-  screen = play(edit app, each("", "f", "3", "p", "w", "a", "d", "s"))
+  key = each("", "f", "3", "p", "w", "a", "d", "s")
+  screen = play(edit app, key)
+  doorway = if key == "w" { "► · ◄" } else { "►   ◄" }
   expect screen.contains("The Macaques will bring a motion at dusk")
-  expect screen.lines()[13].char_list()[13..18] == "►   ◄".char_list()
+  expect screen.lines()[13].char_list()[13..18] == doorway.char_list()
   expect screen.contains("Record to beat: 11 nights")
 }
 
