@@ -200,6 +200,7 @@ fn App.press_by_day(edit self, key: Key) {
   if key is :char('f') { return @highlight_next() }
   @highlighted = none
   if direction_of(key) is some(direction) { @walk(direction) }
+  if key is :char('b') { @hurry_back() }
   if numbered(key, Gift.all) is some(gift) { @give(gift) }
   if key is :char('p') { @collect_pledge() }
   if key is :enter {
@@ -284,6 +285,16 @@ fn App.walk(edit self, direction: Direction) {
   }
 
   if @game.is_won() { @screen = :ending }
+}
+
+fn App.hurry_back(edit self) {
+  before = copy @game
+  @message = {
+    @game.hurry_back()
+    story.hurried_back(before, @game)
+  } catch snag {
+    story.snagged(@game, snag)
+  }
 }
 
 fn App.give(edit self, gift: Gift) {

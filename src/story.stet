@@ -1,6 +1,6 @@
 // What the game tells the player by day.
 import ./family { Family, Gift, Resource }
-import ./game { Game, Obstacle, Rebuff, pledge_favors }
+import ./game { Game, Obstacle, Rebuff, Snag, pledge_favors }
 import ./grid { Room, courtyard }
 
 table greeting(family: Family) -> Str {
@@ -40,11 +40,13 @@ pub fn introduction(game: Game, family: Family) -> Text {
     + "and would love a {wishes.favorite}."
 }
 
+fn todays_speaker(game: Game) -> Text { "Today's Speaker is one of the {game.speaker().title}." }
+
 pub fn surroundings(game: Game) -> Text {
   place = game.palace.rooms[game.position].place
   scene = "{place.title}. {place.description}"
   if game.position != courtyard { return scene }
-  "{scene} Today's Speaker is one of the {game.speaker().title}."
+  "{scene} {todays_speaker(game)}"
 }
 
 // A sentence for each gift that she has found and each family that she has met.
@@ -60,8 +62,13 @@ pub fn arrival(before: Game, after: Game) -> Text {
   "{surroundings(after)}\n{discoveries(before, after).join(" ")}"
 }
 
+// This leaves out the courtyard's description, so that it needs no more rows than `arrival` does.
+pub fn hurried_back(before: Game, after: Game) -> Text {
+  "You follow your thread back. {todays_speaker(after)}\n{discoveries(before, after).join(" ")}"
+}
+
 pub fn dawn(before: Game, after: Game, news: [Text]) -> Text {
-  speaker = "Dawn. Today's Speaker is one of the {after.speaker().title}."
+  speaker = "Dawn. {todays_speaker(after)}"
   (news + [speaker] + discoveries(before, after)).join(" ")
 }
 
@@ -69,6 +76,16 @@ pub table blocked(obstacle: Obstacle) -> Str {
   :wall      => "That's a wall. Not even Parliament can open it."
   :shut_door => "That door is shut by order of Parliament. You can move to open it at dusk."
   :too_dark  => "There isn't enough daylight left to go that way. Press Enter for the council."
+}
+
+pub fn snagged(game: Game, snag: Snag) -> Text {
+  match snag {
+    :already_back => "You're already in the Courtyard."
+    :too_dark(hours) => "Following your thread back takes {hours.with_noun("hour", "hours")}, "
+      + "and there isn't enough daylight."
+    :shut_door(near, far) => "You can't follow your thread back: the door between "
+      + "{room_name(game, near)} and {room_name(game, far)} is shut. You'll have to walk round."
+  }
 }
 
 pub fn gift_given(game: Game, family: Family, gift: Gift) -> Text {

@@ -1,6 +1,6 @@
 import ./app { App }
 import ./challenge { Challenge }
-import ./reports { app_for, press_keys, screen_of }
+import ./reports { app_for, press_keys, screen_of, words_on_screen }
 import ./samples
 
 // The courtyard and rooms 11, 12 and 17 form a ring of open doors.
@@ -76,4 +76,105 @@ test "a new or restarted game begins with the thread wound in" {
   var app = App { ..palace_after(4, "\rwwa"), screen: :ending }
   press_keys(edit app, each("n\r", "r\r"))
   expect app.game.thread == [courtyard] and dots_on_map(edit app) == []
+}
+
+fn whereabouts(app: App) -> (Text, Int) {
+  (app.game.palace.rooms[app.game.position].place.title, app.game.hours)
+}
+
+fn check_refusal(edit app: App, message: Str) {
+  before = copy app.game
+  press_keys(edit app, "b")
+  expect app.game == before and app.message == message
+  expect words_on_screen(edit app).contains(message)
+}
+
+test "b takes an hour for each room, and winds the thread in" {
+  var app = palace_after(4, "\rwwa")
+  expect whereabouts(app) == ("Orangery", 4)
+  press_keys(edit app, "b")
+  expect whereabouts(app) == ("Courtyard", 1) and dots_on_map(edit app) == []
+  expect screen_of(edit app)[19]
+    == " You follow your thread back. Today's Speaker is one of the Langurs."
+  check_refusal(edit app, "You're already in the Courtyard.")
+}
+
+test "ordinary steps wind the thread in too, but can leave her an hour short" {
+  var app = palace_after(4, "\rwwads")
+  expect whereabouts(app) == ("Fig Court", 0) and dots_on_map(edit app) == [(15, 13)]
+  check_refusal(
+    edit app,
+    "Following your thread back takes 1 hour, and there isn't enough daylight.",
+  )
+}
+
+test "b follows the thread even if there's a shorter way" {
+  var app = palace_after(1, "\rawd")
+  expect whereabouts(app) == ("Cloister", 4)
+  (key, hours) = each(("b", 1), ("s", 3))
+  press_keys(edit app, key)
+  expect whereabouts(app) == ("Courtyard", hours) and dots_on_map(edit app) == []
+}
+
+test "if it's too late to follow the thread, she can in the morning" {
+  var app = palace_after(1, "\rawdw")
+  check_refusal(
+    edit app,
+    "Following your thread back takes 4 hours, and there isn't enough daylight.",
+  )
+  dots = dots_on_map(edit app)
+  expect whereabouts(app) == ("Orangery", 2) and dots.size == 4
+  press_keys(edit app, "\rn")
+  expect app.game.day == 2 and dots_on_map(edit app) == dots
+  press_keys(edit app, "b")
+  expect whereabouts(app) == ("Courtyard", 6)
+  expect words_on_screen(edit app).contains("You pick up a comb.")
+}
+
+test "she meets the Speaker as she arrives, and a motion that would have lapsed stands" {
+  var app = palace_after(13, "\rpw\rw\r\rw\r")
+  expect whereabouts(app).0 == "Treasury"
+  expect words_on_screen(edit app).contains("The Macaques' motion lapses")
+  council = copy app
+  press_keys(edit app, "b")
+  expect app == council
+
+  app.press(:escape)
+  press_keys(edit app, "b")
+  shown = words_on_screen(edit app)
+  expect whereabouts(app) == ("Courtyard", 6)
+  expect shown.contains("You pick up a comb.") and shown.contains("The Macaques prize")
+  app.press(:enter)
+  expect words_on_screen(edit app).contains("The Macaques move:")
+}
+
+test "a door that's shut on the thread stops b, until it's opened or she has wound in past it" {
+  var game = game_after([:north, :east, :south])
+  for motion in [Motion.shut(11, 16), :shut(12, 17)] { carry(edit game, motion) }
+  var app = app_for(game)
+  check_refusal(
+    edit app,
+    "You can't follow your thread back: the door between the Baths and the Cistern is shut. "
+      + "You'll have to walk round.",
+  )
+  carry(edit app.game, :open(12, 17))
+  expect app.game.hurry_back() fails Snag.shut_door(11, 16)
+
+  if each(true, false) { carry(edit app.game, :open(11, 16)) } else { press_keys(edit app, "ad") }
+  app.game.hurry_back()
+  expect app.game.position == courtyard
+}
+
+test "with too few hours and a shut door, she's told of the hours" {
+  var game = game_after([:north, :east])
+  carry(edit game, :shut(11, 16))
+  game.hours = 1
+  expect game.hurry_back() fails Snag.too_dark(2)
+}
+
+test "she doesn't meet a stranger who has been given a room on the thread" {
+  var game = game_after([:north, :east, :east])
+  carry(edit game, :grant(12, :capuchins))
+  game.hurry_back()
+  expect game.hours == 7 and not game.relation(:capuchins).is_met
 }

@@ -272,6 +272,24 @@ test "m does nothing on other screens" {
   }
 }
 
+test "b does nothing on other screens, even when she's out with time to spare" {
+  var apps = ["?", "q", "m", "\r", "\r\r", "\r\r\r"].map(keys => palace_after(8, "\r\rnd{keys}"))
+  apps.push(App { ..palace_after(8, "\rd"), screen: :ending })
+  apps.push(App { ..palace_after(8, "\rd"), cover: :title })
+  expect apps[3].screen is :hearing(_)
+  for app in apps {
+    expect app.game.thread.size == 2 and after_keys(app, "b") == app
+  }
+}
+
+test "with just enough daylight, B takes her back before the day ends" {
+  away = palace_after(5, "\rawdd")
+  expect story.room_name(away.game, away.game.position) == "the Library" and away.game.hours == 4
+  back = after_keys(away, "B")
+  expect story.room_name(back.game, back.game.position) == "the Courtyard"
+  expect back.game.hours == 0 and back.game.day == 1 and back.screen is :day
+}
+
 test "the day's keys and the rules mention m, and still fit" {
   expect screen_after("").lines()[23]
     == " ←↑↓→ walk 1-5 give p pledge f foraging m minutes Enter council ? rules q quit"
@@ -294,7 +312,7 @@ test "the council's screen reminds her what the families want" {
 test "no keys break a screen, or make a message too long for its place" (number: u32) {
   var app = App.new(Challenge.new(number)), rng = random.new(number)
   keys: List<tui.Key> = [:enter, :enter, :enter, :tab, :escape]
-  letters = "wasdwasd12345pfmnoq?".char_list().map(letter => tui.Key.char(letter))
+  letters = "wasdwasd12345bpfmnoq?".char_list().map(letter => tui.Key.char(letter))
   choices = keys + letters
   for step in 0..300 {
     app.press(choices[rng.below(choices.size)])
@@ -307,7 +325,7 @@ test "no keys break a screen, or make a message too long for its place" (number:
 // She stays, or steps out and back, as a promise breaks, gifts arrive and new Speakers greet her.
 test "the busiest mornings in the courtyard fit in the message's rows" (number: u32) {
   start = App.new(Challenge.new(number))
-  for day in ["\rn", "a\rnd", "d\rna", "w\rns"] {
+  for day in ["\rn", "a\rnd", "d\rna", "w\rns", "a\rnb", "d\rnb", "w\rnb"] {
     var app = copy start
     for char in "\rp{day.repeat(4)}".chars {
       app.press(if char == '\r' { :enter } else { :char(char) })
