@@ -1,5 +1,8 @@
+import random
 import ./app { App }
 import ./challenge { Challenge }
+import ./day_view
+import ./ink
 import ./reports { app_for, press_keys, screen_of, words_on_screen }
 import ./samples
 
@@ -34,7 +37,8 @@ test "the thread lies where it is after a refused step, and overnight" {
 // Makes every family owe her so much that the motion can't fail, and proposes it.
 fn carry(edit game: Game, motion: Motion) {
   for edit relation in game.relations { relation.favors = 999 }
-  expect game.propose(motion).vote.is_carried()
+  minutes = game.propose(motion)
+  expect minutes.vote.is_carried()
 }
 
 // The keys start at the title page.
@@ -177,4 +181,89 @@ test "she doesn't meet a stranger who has been given a room on the thread" {
   carry(edit game, :grant(12, :capuchins))
   game.hurry_back()
   expect game.hours == 7 and not game.relation(:capuchins).is_met
+}
+
+// A plain model of the thread, given every room that she has stopped in. From each room, it goes on
+// the way that she last left it.
+fn model_thread(trail: [Room]) -> List<Room> {
+  var rooms = List<Room>(), at = 0
+  while at < trail.size {
+    rooms.push(trail[at])
+    at = (trail.find_last_where(room => room == trail[at]) else panic("she was there")) + 1
+  }
+
+  rooms
+}
+
+// A dot lies halfway between the middles of two rooms.
+fn model_dots(rooms: [Room]) -> List<(Int, Int)> {
+  middles = rooms.map(room => (10 * (room % 5) + 5, 4 * (room / 5) + 3))
+  List.filled_by(
+    rooms.size - 1,
+    at => ((middles[at].0 + middles[at + 1].0) / 2, (middles[at].1 + middles[at + 1].1) / 2),
+  )
+}
+
+type Outcome = moved | already_back | too_dark | shut_door
+
+fn check_hurry(edit app: App, rooms: [Room]) -> Outcome {
+  before = copy app.game
+  press_keys(edit app, "b")
+  expect ink.prose_rows(app.message) <= day_view.message_rows
+  entered = rooms.size - 1
+  is_open = every at in 0..entered { before.palace.is_open(rooms[at], rooms[at + 1]) }
+  (outcome, words) = if entered == 0 {
+    (Outcome.already_back, "You're already")
+  } else if entered > before.hours {
+    (Outcome.too_dark, "Following your thread back takes {entered} hour")
+  } else if is_open {
+    (Outcome.moved, "You follow your thread back.")
+  } else {
+    (Outcome.shut_door, "You can't follow")
+  }
+
+  expect app.message.starts_with(words)
+  if outcome is :moved {
+    expect app.game.position == courtyard and app.game.hours == before.hours - entered
+  } else {
+    expect app.game == before
+  }
+
+  outcome
+}
+
+// Between her walks, every motion that's in order carries, so doors get shut on the thread.
+fn check_expedition(seed: u32) -> List<Outcome> {
+  var rng = random.new(seed), trail: List<Room> = [courtyard], outcomes = List<Outcome>()
+  setup = Setup { ..samples.sample_setup(), palace: samples.random_doors(seed) }
+  var app = app_for(samples.game_without_notices(setup))
+  for _ in 0..12 {
+    for _ in 0..12 {
+      if app.game.is_won() { return outcomes }
+      if rng.chance(0.1) {
+        outcomes.push(check_hurry(edit app, model_thread(trail)))
+      } else {
+        press_keys(edit app, ["w", "a", "s", "d"][rng.below(4)])
+      }
+
+      trail.push(app.game.position)
+      expect app.game.thread == model_thread(trail)
+    }
+
+    if app.game.is_won() { return outcomes }
+    expect dots_on_map(edit app).sorted() == model_dots(model_thread(trail)).sorted()
+    for _ in 0..10 {
+      carry(edit app.game, samples.any_motion(edit rng)) catch _ {}
+    }
+  }
+
+  outcomes
+}
+
+test "the thread, its dots and b agree with the model" (seed: u32) { _ = check_expedition(seed) }
+
+test "those expeditions reach every outcome" {
+  var seen = Set<Outcome>()
+  for seed in 0..20 { seen.extend(check_expedition(u32(seed))) }
+  expect seen == Set.of(Outcome.all)
 }
