@@ -40,11 +40,12 @@ pub fn draw(edit page: Frame, app: App) {
 
   ink.put_keys(edit page, [
     ("←↑↓→", "walk"),
+    ("b", "back"),
     ("1-5", "give"),
     ("p", "pledge"),
-    ("f", "foraging"),
+    ("f", "reach"),
     ("m", "minutes"),
-    ("Enter", "council"),
+    ("Enter", "dusk"),
     ("?", "rules"),
     ("q", "quit"),
   ])

@@ -58,6 +58,9 @@ const day_rules = """
   nothing. A gap in a wall is an open door, and ▒ is a shut one. Press Enter to
   go to the council. You camp where you stopped, and wake there.
 
+  THREAD  You pay out a thread (·) from the Courtyard, and wind in any loop.
+  Press b to hurry back along it, at an hour a room, if its doors are all open.
+
   WISHES  Meet a family in any of its rooms, or as the day's Speaker in the
   Courtyard. Your notebook then shows how much it prizes ♣ fruit, ≈ water and
   ▲ shade, the gift that it loves (♦) and the rooms that it wants (♥).

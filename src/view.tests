@@ -290,9 +290,12 @@ test "with just enough daylight, B takes her back before the day ends" {
   expect back.game.hours == 0 and back.game.day == 1 and back.screen is :day
 }
 
-test "the day's keys and the rules mention m, and still fit" {
+test "the day's keys and the rules mention b and m, and still fit" {
   expect screen_after("").lines()[23]
-    == " ←↑↓→ walk 1-5 give p pledge f foraging m minutes Enter council ? rules q quit"
+    == " ←↑↓→ walk b back 1-5 give p pledge f reach m minutes Enter dusk ? rules q quit"
+  by_day = screen_after("?").lines()
+  expect by_day[7].starts_with(" THREAD") and by_day[8].starts_with(" Press b to hurry back")
+  expect by_day[22].ends_with("room will pledge.") and by_day[23] == " Enter next page  Esc close"
   rules = screen_after("?\r")
   expect rules.contains("MINUTES  Press m") and rules.contains("Reading takes no time.\n\n")
 }

@@ -8,7 +8,8 @@ import extra/tui
 // The keys to type, and what the screen then has to show.
 const walkthrough: [(Str, Str)] = [
   ("\r", "10 hours until dusk"),
-  ("dpaawds4\rwwd\r", "Night 1   CARRIED"),
+  ("dpb", "You follow your thread back."),
+  ("awds4\rwwd\r", "Night 1   CARRIED"),
   ("\r", "The Macaques will bring a motion at dusk"),
   ("waswd3\ro\r", "Moved by the Macaques. You opposed it."),
   ("\rwaa3\r", "You've kept your word to the Howlers"),
