@@ -4,7 +4,7 @@ import ./challenge { Challenge }
 import ./debate
 import ./draft { Draft }
 import ./family { Family, Gift }
-import ./game { Game, Minutes, is_motion_due }
+import ./game { Game, Minutes, has_hurried_back, is_motion_due }
 import ./grid { Direction, Room }
 import ./pages { Chapter }
 import ./palace { Motion, is_enacted }
@@ -141,6 +141,14 @@ pub fn App.press(edit self, key: Key) {
   // Opening, reading and closing the minutes leave her game and her screen as they were.
   claim if key is :char('m') or old @reading is not none {
     identical(self, App { ..old self, reading: @reading, cover: @cover, has_quit: @has_quit })
+  }
+
+  // Either b changes nothing in her game, or it's day and she has followed her thread back.
+  claim if key is :char('b') and @game != old @game {
+    old @screen is :day
+      and old @cover is none
+      and old @reading is none
+      and has_hurried_back(old @game, @game)
   }
 
   claim if reads_what_exists(old self) { reads_what_exists(self) }

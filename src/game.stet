@@ -8,7 +8,7 @@ import ./grid { Direction, Room, courtyard, room_count, throne_room }
 import ./palace {
   Motion, Objection, Palace, Subject, houses_every_family, is_enacted, objection_to,
 }
-import ./route { has_way_in, is_connected }
+import ./route { has_way_in, is_connected, leads }
 import ./seats { Defection, Seats, follows_fortune, seat_count }
 import ./vote { Ballot, Mover, Stand, Vote }
 
@@ -51,6 +51,8 @@ pub type Game {
 }
   // **The way back.** The mapmaker can always walk to the courtyard through open doors.
   claim is_connected(@palace, @position, courtyard)
+  // **The thread.** It runs from the courtyard to her room, and through no room twice.
+  claim runs_to(@position, @thread, @palace) and has_no_loop(@thread)
   claim houses_every_family(@palace)
   claim @palace.has_common_ground()
   claim 0 <= @hours <= daylight_hours and @day >= 1
@@ -82,9 +84,11 @@ pub type Game {
   claim every method except [propose, hear_speaker] {
     @palace == old @palace and @seats == old @seats
   }
-  claim every method except [walk] { @position == old @position }
+  claim every method except [walk, hurry_back] {
+    @position == old @position and @thread == old @thread
+  }
   claim every method except [propose, sleep, begin_day] { @day == old @day }
-  claim every method except [walk, propose, sleep, begin_day] { @hours == old @hours }
+  claim every method except [walk, hurry_back, propose, sleep, begin_day] { @hours == old @hours }
   claim every method except [give, propose, hear_speaker] {
     every i in 0..family_count { @relations[i].favors == (old @relations)[i].favors }
   }

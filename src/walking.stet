@@ -39,6 +39,7 @@ pub fn Game.walk(edit self, direction: Direction) {
   claim if succeeds { @hours == old @hours - (old self).hours_to_enter(@position) }
   claim if succeeds { has_looked_around(old self, self) }
   claim if succeeds { has_picked_up(old @loose_gifts, old self, self) }
+  claim if succeeds { follows_step(@position, old @thread, @thread) }
   claim if fails obstacle { obstacle == obstacle_toward(direction, old self) }
   claim if fails { identical(self, old self) }
   claim @palace == old @palace
