@@ -1,7 +1,7 @@
 # Notes
 
 ## Open questions
-- What should `b` do once a vote has shut a door on her thread? That can happen whenever there's another way round. The ticket has the thread lie where it is and `b` follow it, but rule 5 keeps her from passing a shut door. For now `b` is refused, and names the door. The thread could instead be laid afresh along an open way.
+- What should `b` do once a vote has shut a door on her thread? That can happen whenever there's another way round, as in palace 8 after `⏎ w ⏎ n ⏎ ⏎ ⏎ n`. The ticket has the thread lie where it is and `b` follow it, but rule 5 keeps her from passing a shut door. For now `b` is refused, and names the door. The thread could instead be laid afresh along an open way.
 
 ## Rules that must always hold
 1. No decision shuts me away from the council courtyard.

@@ -169,6 +169,17 @@ test "a door that's shut on the thread stops b, until it's opened or she has wou
   expect app.game.position == courtyard
 }
 
+test "a Speaker's motion can shut a door on the thread, and she can still walk round" {
+  var app = palace_after(8, "\rw\rn\r\r\rn")
+  check_refusal(
+    edit app,
+    "You can't follow your thread back: the door between the Aviary and the Courtyard is shut. "
+      + "You'll have to walk round.",
+  )
+  press_keys(edit app, "asd")
+  expect whereabouts(app) == ("Courtyard", 7) and dots_on_map(edit app) == []
+}
+
 test "with too few hours and a shut door, she's told of the hours" {
   var game = game_after([:north, :east])
   carry(edit game, :shut(11, 16))
