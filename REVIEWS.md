@@ -28,3 +28,31 @@ README.md or NOTES.md allows each of these.
 - Winning palace 1, restarting it and winning again with the same keys, and then going on to the next palace.
 - Esc with another key straight after it, the keypad's Enter, a paste, control keys and letters outside ASCII.
 - Resizing from 1×1 to 500×200 and back in a game, and SIGTERM.
+
+## 2027-01-08, at 08a2f33
+A second look at the same code, mostly at the wording, the layout and the terminal. I found one small bug, in a hint, and none in the rules.
+
+### Bug: the hint for `p` reads as an offer from the wrong family
+- **Input.** Palace 1, `⏎ d ⏎ n`, and then `p`. She wakes in the Howlers' Library, on the day that the Macaques send the Speaker.
+- **Right answer.** The hint makes plain that her promise would go to the Howlers, as the other hints name their family. A promise can't be taken back.
+- **What it did.** The message and the banner name only the Macaques, so "them" reads as the Macaques:
+
+      Dawn. Today's Speaker is one of the Macaques.
+
+
+      Press p for 5 favors on every vote, if you'll win them a ♥ room by night 4.
+
+  `p` then binds her to the Howlers, and the Macaques refuse to pledge (`a p`) while that promise is waiting.
+
+  It's more misleading after `f`. With `⏎ d f`, the map has the Langurs' hearts, and the same hint comes under "The Langurs forage in the bright rooms… They want the Aqueduct or the Stepwell (♥)." But `p` promises the Howlers "the Orangery or the Stepwell". Both times, the only sign of who is offering is her room's `H` and its color.
+
+### For the owner to decide
+- **That hint also says "5 favors on every vote".** A pledge counts 0 on a Speaker's motion if she's silent, as in palace 8 after `⏎ ⏎ n p ⏎ ⏎`. The rules pages have it right, and so does the message after `p`.
+
+### What I tried, and found right
+- 400 random games of up to 300 nights, in palaces from the whole range of numbers, of which 32 were won. I drew the screens in a scratch copy with a larger page, so that nothing was clipped. None ran past 80×24, and no message needed more than its 4 rows.
+- The 16,984 minutes of those games, read off the screen. The totals, votes and verdicts add up, and each family's remark fits its numbers.
+- Making 240,000 random palaces from 0 to 4294967295, since the first review stopped at 100,000. The Surveyor always finishes.
+- Terminals with 256 colors, 16 or none, and `LANG=C`. With `NO_COLOR`, `f` still shows a family's reach, in bold.
+- Ctrl-Z and `fg` in a game, Ctrl-\\, closing the terminal, redirected input and output, and bad arguments.
+- Reading the three rules pages against the code.
