@@ -487,3 +487,18 @@ test "a lapsed motion has no minutes, and may come again" {
   expect play(edit app, "nd\rn\rn\rn\r").contains("Night 6  The Speaker has the floor")
   expect app.game.agenda == notice and play(edit app, "m").contains("No vote has been held yet.")
 }
+
+fn hint_on(screen: Str) -> Text { screen.lines()[22].trim() }
+
+test "the hint for p names her host, even under a message about another family" {
+  (keys, message, night) = each(
+    ("\rd\rn", "Today's Speaker is one of the Macaques.", 4),
+    ("\rdf", "The Langurs forage", 3),
+  )
+  var app = App.new(Challenge.new(1))
+  screen = play(edit app, keys)
+  expect screen.contains(message)
+  expect hint_on(screen)
+    == "Press p to promise the Howlers a ♥ room by night {night} (+5 on your motions)."
+  expect play(edit app, "p").contains("♥ Howlers by night {night}!")
+}
