@@ -1,0 +1,55 @@
+// Plays random games by keys, and checks that what the day's screen tells her comes true.
+import random
+import ./reports { app_for, press_keys, screen_of }
+import ./samples
+
+// The app after each key that leaves her on the day's screen.
+fn moments_by_day(seed: u32) -> List<App> {
+  var rng = random.new(seed), moments = List<App>()
+  var app = app_for(Game.new(samples.disorderly_setup(edit rng)))
+  keys = "wasdwasdwasd12345bpfno\t\r\r\r\r".char_list()
+  for _ in 0..300 {
+    key = keys[rng.below(keys.size)]
+    if key == '\t' { app.press(:tab) } else { press_keys(edit app, "{key}") }
+    if app.game.is_won() { break }
+    if app.screen is :day { moments.push(app) }
+  }
+
+  moments
+}
+
+fn families_named(text: Str) -> List<Family> {
+  Family.all.filter(family => text.contains(family.title))
+}
+
+// Takes up any pledge that the screen offers, and returns that offer.
+fn check_offer(take app: App) -> Text? {
+  offer = try screen_of(edit app).first_where(row => row.contains("Press p"))
+  before = copy app.game
+  press_keys(edit app, "p")
+  bound = Family.all.filter(family => app.game.pledge_of(family) != before.pledge_of(family))
+  expect bound.size == 1 and families_named(offer) == bound
+  if app.game.pledge_of(bound[0]) is :promised(deadline) {
+    expect offer.count("night") == 1 and offer.contains("night {deadline} ")
+  } else {
+    expect not offer.contains("night")
+  }
+
+  offer
+}
+
+test "a hint that offers a pledge names the family that p binds her to, and the deadline" (
+  seed: u32,
+) {
+  for app in moments_by_day(seed) { _ = check_offer(app) }
+}
+
+fn sample_moments() -> List<App> {
+  List.filled_by(20, seed => moments_by_day(u32(seed))).flat_map(moments => moments)
+}
+
+test "those games offer every family's pledge, and one that needs no new room" {
+  offers = sample_moments().filter_map(app => check_offer(app)).join("\n")
+  expect families_named(offers) == Family.all
+  expect offers.contains("by night") and offers.contains("have a ♥ room")
+}
