@@ -502,3 +502,12 @@ test "the hint for p names her host, even under a message about another family" 
     == "Press p to promise the Howlers a ♥ room by night {night} (+5 on your motions)."
   expect play(edit app, "p").contains("♥ Howlers by night {night}!")
 }
+
+test "the hint for p speaks only of her motions, since a pledge counts 0 if she's silent" {
+  var app = App.new(Challenge.new(8))
+  hint = hint_on(play(edit app, "\r\rn"))
+  minutes = play(edit app, "p\r\r")
+  expect counted(minutes, "Macaques") == "0 0 +4"
+  expect minutes.contains("CARRIED") and minutes.contains("13 aye")
+  expect hint == "Press p to promise the Macaques a ♥ room by night 4 (+5 on your motions)."
+}
