@@ -1,6 +1,7 @@
 // Plays random games by keys, and checks that what the day's screen tells her comes true.
 import random
-import ./reports { app_for, press_keys, screen_of }
+import ./pages { Chapter }
+import ./reports { app_for, press_keys, screen_of, words_on_screen }
 import ./samples
 
 // The app after each key that leaves her on the day's screen.
@@ -52,4 +53,35 @@ test "those games offer every family's pledge, and one that needs no new room" {
   offers = sample_moments().filter_map(app => check_offer(app)).join("\n")
   expect families_named(offers) == Family.all
   expect offers.contains("by night") and offers.contains("have a ♥ room")
+}
+
+// Returns the sentences that say what a pledge adds to a vote.
+fn check_worth_of_pledges(prose: Str) -> List<Text> {
+  sentences = prose.split('.').map(sentence => sentence.lower_ascii()).filter(sentence => {
+    (sentence.contains("pledge") or sentence.contains("press p"))
+      and (sentence.contains("5 favors") or sentence.contains("+5"))
+  })
+
+  for sentence in sentences {
+    expect sentence.contains("your motions") or sentence.contains("motion of yours")
+  }
+
+  sentences
+}
+
+test "a message or a hint that says what a pledge adds says that it's to her motions" (seed: u32) {
+  for app in moments_by_day(seed) {
+    _ = check_worth_of_pledges(app.message)
+    if story.hint(app.game) is some(hint) { _ = check_worth_of_pledges(hint) }
+  }
+}
+
+test "the rules say that a pledge adds to her motions" {
+  var app = app_for(Game.new(samples.sample_setup())), sentences = List<Text>()
+  for chapter in Chapter.all {
+    app.cover = :rules(chapter)
+    sentences.append(check_worth_of_pledges(words_on_screen(edit app)))
+  }
+
+  expect not sentences.is_empty()
 }
