@@ -17,6 +17,8 @@
 11. The Speakers bring each door or room to a vote at most once in a game.
 12. My thread always runs from the Courtyard to my room, and through no room twice.
 13. Whenever `b` moves me, I end in the Courtyard, having spent exactly one hour for each room that I entered.
+14. A hint that offers a pledge names the family that `p` would bind me to, and any night that it gives is that promise's deadline.
+15. Nothing in the game says that a pledge counts on every vote.
 
 ## Other rules
 - She camps where dusk finds her, and a motion that would cut her camp off from the courtyard is out of order.

@@ -36,7 +36,7 @@ pub fn Game.pledge_of(self, family: Family) -> Pledge {
   if @day <= last_night { :promised(last_night) } else { :broken }
 }
 
-// What it adds to every vote.
+// What it adds to the vote on a motion of hers.
 pub fn Pledge.favors(self) -> Int {
   claim result == 5 * Int(self is :promised(_) | :kept) - 5 * Int(self is :broken)
 

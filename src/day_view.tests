@@ -85,3 +85,18 @@ test "the rules say that a pledge adds to her motions" {
 
   expect not sentences.is_empty()
 }
+
+test "the hint for p fits its row for every family, even after night 1000" {
+  var app = app_for(samples.game_without_notices(samples.sample_setup()))
+  while app.game.day < 1000 { app.game.sleep() }
+  for family in Family.all {
+    app.game.sleep()
+
+    // The hint would be about their favorite gift, if she had one.
+    favorite = app.game.wishes_of(family).favorite
+    while app.game.satchel[Int(favorite)] > 0 { _ = app.game.give(favorite) }
+    night = 1003 + Int(family)
+    expect screen_of(edit app)[22]
+      == " Press p to promise the {family.title} a ♥ room by night {night} (+5 on your motions)."
+  }
+}

@@ -120,7 +120,8 @@ pub fn range(game: Game, family: Family) -> Text {
     + "They want {wanted_rooms(game, family)} (♥)."
 }
 
-// Suggests something that she could do now.
+// Suggests something that she could do now, in one row. The message above it may be about any
+// family, so it has to name its own.
 pub fn hint(game: Game) -> Text? {
   if game.host_of(game.position) is some(host) {
     favorite = game.wishes_of(host).favorite
@@ -133,7 +134,8 @@ pub fn hint(game: Game) -> Text? {
         return "The {host.title} have a ♥ room. Press p to collect their pledge."
       }
 
-      return "Press p for {pledge_favors} favors on every vote, if you'll win them a ♥ room by night {game.promise_deadline()}."
+      return "Press p to promise the {host.title} a ♥ room by night {game.promise_deadline()} "
+        + "(+{pledge_favors} on your motions)."
     }
   }
 

@@ -302,7 +302,7 @@ test "the day's keys and the rules mention b and m, and still fit" {
 
 test "a hint says what she could do here" {
   expect screen_after("").contains("off your mirror. Press 1 to give it.")
-  expect screen_after("d").contains("if you'll win them a ♥ room by night 3.")
+  expect screen_after("d").contains("promise the Macaques a ♥ room by night 3 (")
   expect not screen_after("pd").contains("Press p")
 }
 
