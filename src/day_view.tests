@@ -10,8 +10,7 @@ fn moments_by_day(seed: u32) -> List<App> {
   var app = app_for(Game.new(samples.disorderly_setup(edit rng)))
   keys = "wasdwasdwasd12345bpfno\t\r\r\r\r".char_list()
   for _ in 0..300 {
-    key = keys[rng.below(keys.size)]
-    if key == '\t' { app.press(:tab) } else { press_keys(edit app, "{key}") }
+    press_keys(edit app, "{keys[rng.below(keys.size)]}")
     if app.game.is_won() { break }
     if app.screen is :day { moments.push(app) }
   }

@@ -214,7 +214,11 @@ pub fn app_for(take game: Game) -> App {
 
 pub fn press_keys(edit app: App, keys: Str) {
   for key in keys.chars {
-    app.press(if key == '\r' { :enter } else { :char(key) })
+    app.press(match key {
+      '\r' => :enter
+      '\t' => :tab
+      else => :char(key)
+    })
   }
 }
 

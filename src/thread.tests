@@ -180,11 +180,23 @@ test "a Speaker's motion can shut a door on the thread, and she can still walk r
   expect whereabouts(app) == ("Courtyard", 7) and dots_on_map(edit app) == []
 }
 
-test "with too few hours and a shut door, she's told of the hours" {
+test "with too few hours and a shut door, she's told of the door" {
   var game = game_after([:north, :east])
   carry(edit game, :shut(11, 16))
   game.hours = 1
-  expect game.hurry_back() fails Snag.too_dark(2)
+  expect game.hurry_back() fails Snag.shut_door(11, 16)
+}
+
+test "b doesn't have her wait for daylight that wouldn't help, and she can walk round today" {
+  var app = palace_after(304, "\raw\r\t\t\r\rdds")
+  check_refusal(
+    edit app,
+    "You can't follow your thread back: the door between the Ballroom and the Vinery is shut. "
+      + "You'll have to walk round.",
+  )
+  expect whereabouts(app) == ("Library", 4)
+  press_keys(edit app, "a")
+  expect whereabouts(app) == ("Courtyard", 3)
 }
 
 test "she doesn't meet a stranger who has been given a room on the thread" {
