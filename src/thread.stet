@@ -57,11 +57,19 @@ pub fn Game.hurry_back(edit self) {
   // A refusal changes nothing, and its reason is true.
   claim if fails { identical(self, old self) }
   claim (fails Snag.already_back) == (old @position == courtyard)
-  claim (fails Snag.too_dark(_)) == (rooms_to_enter > old @hours)
   claim if fails Snag.too_dark(needed) { needed == rooms_to_enter }
+
+  // She's never left waiting for daylight that wouldn't help.
+  claim (fails Snag.too_dark(_)) == (rooms_to_enter > old @hours and is_thread_open(old self))
+
+  // If any door on the thread is shut, she's told of the first that she'd come to.
+  claim (fails Snag.shut_door(_, _)) == not is_thread_open(old self)
   claim if fails Snag.shut_door(a, b) {
-    @palace.between(a, b) is :shut_door
-      and any i in 1..@thread.size { @thread[i] == a and @thread[i - 1] == b }
+    @palace.between(a, b) is :shut_door and any i in 1..@thread.size {
+      @thread[i] == a and @thread[i - 1] == b and every later in i + 1..@thread.size {
+        @palace.is_open(@thread[later - 1], @thread[later])
+      }
+    }
   }
 
   if @position == courtyard { fail Snag.already_back }

@@ -5,6 +5,7 @@ import ./day_view
 import ./ink
 import ./reports { app_for, press_keys, screen_of, words_on_screen }
 import ./samples
+import ./story
 
 // The courtyard and rooms 11, 12 and 17 form a ring of open doors.
 fn game_with_a_ring() -> Game {
@@ -234,15 +235,16 @@ fn check_hurry(edit app: App, rooms: [Room]) -> Outcome {
   press_keys(edit app, "b")
   expect ink.prose_rows(app.message) <= day_view.message_rows
   entered = rooms.size - 1
-  is_open = every at in 0..entered { before.palace.is_open(rooms[at], rooms[at + 1]) }
+  doors = List.filled_by(entered, at => (rooms[entered - at], rooms[entered - at - 1]))
   (outcome, words) = if entered == 0 {
     (Outcome.already_back, "You're already")
+  } else if doors.first_where(((a, b)) => not before.palace.is_open(a, b)) is some((near, far)) {
+    door = "the door between {story.room_name(before, near)} and {story.room_name(before, far)}"
+    (Outcome.shut_door, "You can't follow your thread back: {door} is shut.")
   } else if entered > before.hours {
     (Outcome.too_dark, "Following your thread back takes {entered} hour")
-  } else if is_open {
-    (Outcome.moved, "You follow your thread back.")
   } else {
-    (Outcome.shut_door, "You can't follow")
+    (Outcome.moved, "You follow your thread back.")
   }
 
   expect app.message.starts_with(words)
@@ -250,6 +252,11 @@ fn check_hurry(edit app: App, rooms: [Room]) -> Outcome {
     expect app.game.position == courtyard and app.game.hours == before.hours - entered
   } else {
     expect app.game == before
+  }
+
+  if app.message.contains("daylight") {
+    var rested = Game { ..before, hours: entered }
+    expect rested.hurry_back() succeeds
   }
 
   outcome
