@@ -1,7 +1,7 @@
 # Notes
 
 ## Open questions
-- What should `b` do once a vote has shut a door on her thread? That can happen whenever there's another way round, as in palace 8 after `⏎ w ⏎ n ⏎ ⏎ ⏎ n`. The ticket has the thread lie where it is and `b` follow it, but rule 5 keeps her from passing a shut door. For now `b` is refused, and names the door. The thread could instead be laid afresh along an open way.
+- Should `b` say more when an open thread takes over 10 hours? It says that there isn't enough daylight, since hours are all that she lacks. But no day is that long, so waiting won't help, and she has to wind some of it in on foot.
 
 ## Rules that must always hold
 1. No decision shuts me away from the council courtyard.
@@ -19,6 +19,7 @@
 13. Whenever `b` moves me, I end in the Courtyard, having spent exactly one hour for each room that I entered.
 14. A hint that offers a pledge names the family that `p` would bind me to, and any night that it gives is that promise's deadline.
 15. Nothing in the game says that a pledge counts on every vote.
+16. `b` blames the daylight only when more hours are all that I lack.
 
 ## Other rules
 - She camps where dusk finds her, and a motion that would cut her camp off from the courtyard is out of order.
@@ -36,7 +37,7 @@
 - `m` does nothing on the minutes of the vote that has just been held, or at the ending.
 - A promise that breaks on a passed night is announced at dawn, and is in no minutes.
 - A family's favors and its broken promise are added together to decide whether it slows her down.
-- A door that's shut on her thread leaves the thread where it is. `b` is refused until that door is opened, or she has wound the thread in past it. She's told of the first such door that she'd come to, unless she also has too few hours, when she's told that instead.
+- A door that's shut on her thread leaves the thread where it is, whoever moved to shut it. `b` is refused until that door is opened, or she has wound the thread in past it. She's told of the first such door that she'd come to, however many hours she has.
 - On the map, a shut door that the thread runs through has a `·` on gold, between two `▒`.
 - After `b`, "You follow your thread back." takes the place of the Courtyard's description, and the rest of the message is a step's.
 - The game ends when she walks into the throne room, and not when its door opens.

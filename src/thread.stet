@@ -73,14 +73,16 @@ pub fn Game.hurry_back(edit self) {
   }
 
   if @position == courtyard { fail Snag.already_back }
-  cost = @thread.size - 1
-  if cost > @hours { fail Snag.too_dark(cost) }
 
-  // A vote may shut a door on the thread, so long as she has another way back.
+  // A vote may shut a door on the thread, so long as she has another way back. More hours wouldn't
+  // help her then, so the doors come first.
   for at in reverse 1..@thread.size {
     (near, far) = (@thread[at], @thread[at - 1])
     if not @palace.is_open(near, far) { fail Snag.shut_door(near, far) }
   }
+
+  cost = @thread.size - 1
+  if cost > @hours { fail Snag.too_dark(cost) }
 
   proof route.route_connects(@palace, [courtyard], courtyard, courtyard)
   @thread = [courtyard]
