@@ -473,7 +473,7 @@ test "a motion that would shut her away lapses, and stands again if she walks ba
   council = play(edit app, "\r")
   expect council.contains("Parliament is in session") and council.contains("Esc back")
   expect council.contains("The Macaques' motion lapses: it would shut your camp away")
-  expect play(edit app, "\x1b").contains("The Macaques will bring a motion")
+  expect play(edit app, "\x1b").contains("The Macaques' motion lapses if you camp here")
   expect play(edit app, "s\r").contains("Shut the door between the Treasury and the Fig Court.")
   minutes = play(edit app, "\r")
   expect minutes.contains("CARRIED") and minutes.contains("19 aye 6 nay")
@@ -486,6 +486,29 @@ test "a lapsed motion has no minutes, and may come again" {
   expect play(edit app, "a\r").contains("motion lapses")
   expect play(edit app, "nd\rn\rn\rn\r").contains("Night 6  The Speaker has the floor")
   expect app.game.agenda == notice and play(edit app, "m").contains("No vote has been held yet.")
+}
+
+test "the banner says that a motion lapses for just as long as she stands where it would" {
+  due = " The Macaques will bring a motion at dusk "
+  var app = App.new(Challenge.new(203))
+  expect play(edit app, "\r\rn").lines()[1].contains(due)
+  beyond = play(edit app, "d").lines()
+  expect beyond[1].contains(" The Macaques' motion lapses if you camp here ")
+  expect beyond[14..17].map(line => line.char_list()[20]) == "▼·▲".char_list()
+
+  council = play(edit app, "\r")
+  expect council.contains("Parliament is in session") and council.contains("motion lapses: it")
+  _ = play(edit app, "\x1b")
+  expect play(edit app, "a").lines()[1].contains(due)
+  expect play(edit app, "\r").contains("The Macaques move:")
+}
+
+test "beyond the door but with another way round, she's told that the motion will be brought" {
+  var app = App.new(Challenge.new(8))
+  expect play(edit app, "\rw\rn").contains("The Macaques will bring a motion at dusk")
+  expect play(edit app, "\r\r\rn").lines()[13].char_list()[14..17] == "▒·▒".char_list()
+  expect play(edit app, "b").contains("the door between the Aviary and the")
+  expect story.room_name(app.game, app.game.position) == "the Aviary" and app.game.hours == 10
 }
 
 fn hint_on(screen: Str) -> Text { screen.lines()[22].trim() }
