@@ -99,3 +99,28 @@ test "the hint for p fits its row for every family, even after night 1000" {
       == " Press p to promise the {family.title} a ♥ room by night {night} (+5 on your motions)."
   }
 }
+
+// Goes on to dusk, and returns the banner's row as it was by day.
+fn check_banner(take app: App) -> Text {
+  banner = screen_of(edit app)[1]
+  mover = Family.all[(app.game.day - 1) % 5].title
+  app.press(:enter)
+  dusk = words_on_screen(edit app)
+  is_heard = dusk.contains("The {mover} move:")
+  has_lapsed = dusk.contains("The {mover}' motion lapses:")
+  expect banner.contains(" The {mover} will bring a motion at dusk ") == is_heard
+  expect banner.contains(" The {mover}' motion lapses if you camp here ") == has_lapsed
+  expect banner.contains("motion") == (is_heard or has_lapsed)
+  banner
+}
+
+test "the banner says just what becomes of the Speaker's motion if she presses Enter" (seed: u32) {
+  for app in moments_by_day(seed) { _ = check_banner(app) }
+}
+
+test "those games show both banners, and days with neither" {
+  banners = sample_moments().map(app => check_banner(app))
+  expect banners.any(row => row.contains("will bring"))
+    and banners.any(row => row.contains("lapses"))
+  expect banners.any(row => not row.contains("motion"))
+}
