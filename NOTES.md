@@ -20,6 +20,7 @@
 14. A hint that offers a pledge names the family that `p` would bind me to, and any night that it gives is that promise's deadline.
 15. Nothing in the game says that a pledge counts on every vote.
 16. `b` blames the daylight only when more hours are all that I lack.
+17. The banner says that a motion will be brought exactly when Enter would open it.
 
 ## Other rules
 - She camps where dusk finds her, and a motion that would cut her camp off from the courtyard is out of order.
@@ -29,7 +30,6 @@
 - A motion that's out of order doesn't use up the night.
 - A forecast shows only the families that she has met, even if a stranger moves the motion. The explanation afterward shows all five.
 - A Speaker's vote on a door uses up that door, for opening and shutting alike, and neither of its rooms. Her own votes use up nothing.
-- The notice stays on the day's screen while she stands where the motion would lapse.
 - If a Speaker's motion gives the room that she camps in to a stranger, she meets that family at dawn, and not before her own council.
 - If she takes back a room that she has delivered, the promise is waiting again until its first deadline, and is broken after that. So several can be waiting, and the screen then reminds her of the one that's due first.
 - The rules and the question on quitting can be opened over old minutes, and closing them returns to the same page.

@@ -21,7 +21,7 @@ pub fn draw(edit page: Frame, app: App) {
   map_view.draw_thread(edit page, game)
   map_view.draw_legend(edit page)
   if game.agenda is :notice(motion) {
-    map_view.draw_banner(edit page, "The {game.speaker().title} will bring a motion at dusk")
+    map_view.draw_banner(edit page, story.banner(game))
     map_view.mark(edit page, motion.subject())
   }
 

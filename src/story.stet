@@ -72,6 +72,13 @@ pub fn dawn(before: Game, after: Game, news: [Text]) -> Text {
   (news + [speaker] + discoveries(before, after)).join(" ")
 }
 
+// Says what would become of the motion in the Speaker's notice, if dusk fell now.
+pub fn banner(game: Game) -> Text {
+  mover = game.speaker().title
+  if game.due_motion() is none { return "The {mover}' motion lapses if you camp here" }
+  "The {mover} will bring a motion at dusk"
+}
+
 pub table blocked(obstacle: Obstacle) -> Str {
   :wall      => "That's a wall. Not even Parliament can open it."
   :shut_door => "That door is shut by order of Parliament. You can move to open it at dusk."
