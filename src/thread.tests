@@ -77,6 +77,26 @@ test "a door that's shut on the thread shows both" {
   expect screen[10..13].map(line => line[20]) == "▒·▒".char_list()
 }
 
+// From top to bottom, the wall between two rooms that are side by side.
+fn side_wall(edit app: App, west: Str, east: Str) -> Text {
+  titles = app.game.palace.rooms.map(chamber => "{chamber.place.title}")
+  room = titles.find_where(title => title == east) else panic("there's no such room")
+  expect titles[room - 1] == west
+  (x, y) = (10 * (room % 5), 4 * (room / 5) + 2)
+  screen_of(edit app)[y..y + 3].map(line => "{line.char_list()[x]}").join("")
+}
+
+test "between a Speaker's arrows, the thread's dot gives way to a shut door" {
+  var app = palace_after(1031, "\raw2bwds\r\t\t\t\r\r")
+  expect side_wall(edit app, "Lily Pool", "Treasury") == "▼▒▲"
+  expect dots_on_map(edit app) == [(15, 13)]
+}
+
+test "beside a room that a Speaker's arrows mark, a shut door keeps the thread's dot" {
+  var app = palace_after(20, "\rwa\rd\r\r")
+  expect side_wall(edit app, "Baths", "Pantry") == "►·▒"
+}
+
 test "a new or restarted game begins with the thread wound in" {
   var app = App { ..palace_after(4, "\rwwa"), screen: :ending }
   press_keys(edit app, each("n\r", "r\r"))
