@@ -248,6 +248,45 @@ fn model_dots(rooms: [Room]) -> List<(Int, Int)> {
   )
 }
 
+// Reads each wall between two rooms, from corner to corner.
+fn check_doors(take app: App) {
+  game = app.game
+  screen = screen_of(edit app).map(line => line.char_list())
+  thread_dots = model_dots(game.thread)
+  for (a, b) in grid.adjoining_pairs() {
+    (x, y) = model_dots([a, b])[0]
+    is_side_wall = b == a + 1
+    wall = if is_side_wall {
+      screen[y - 2..y + 3].map(line => line[x])
+    } else {
+      copy screen[y][x - 5..x + 6]
+    }
+
+    is_mapped = game.map[a] is :visited or game.map[b] is :visited
+    is_shut = game.palace.between(a, b) is :shut_door
+    expect wall.has('▒') == (is_mapped and is_shut)
+
+    is_marked = game.agenda is :notice(motion) and motion.subject() == :door(a, b)
+    gives_way = is_side_wall and is_shut and is_marked
+    expect wall.has('·') == (thread_dots.has((x, y)) and not gives_way)
+  }
+}
+
+// Tries no notice, and then one on each door and room for which a motion is in order.
+fn check_doors_under_notices(take app: App) {
+  check_doors(app)
+  doors = grid.adjoining_pairs()
+  motions = doors.map(((a, b)) => Motion.open(a, b))
+    + doors.map(((a, b)) => Motion.shut(a, b))
+    + grid.all_rooms().map(room => Motion.grant(room, app.game.speaker()))
+  for motion in motions {
+    _ = app.game.admit(motion) catch _ { continue }
+    app.game.agenda = :notice(motion)
+    check_doors(app)
+    check_doors(App { ..app, highlighted: app.game.speaker() })
+  }
+}
+
 type Outcome = moved | already_back | too_dark | shut_door
 
 fn check_hurry(edit app: App, rooms: [Room]) -> Outcome {
@@ -302,6 +341,7 @@ fn check_expedition(seed: u32) -> List<Outcome> {
 
     if app.game.is_won() { return outcomes }
     expect dots_on_map(edit app).sorted() == model_dots(model_thread(trail)).sorted()
+    check_doors_under_notices(app)
     for _ in 0..10 {
       carry(edit app.game, samples.any_motion(edit rng)) catch _ {}
     }
@@ -310,7 +350,9 @@ fn check_expedition(seed: u32) -> List<Outcome> {
   outcomes
 }
 
-test "the thread, its dots and b agree with the model" (seed: u32) { _ = check_expedition(seed) }
+test "the thread, its dots, the doors and b agree with the model" (seed: u32) {
+  _ = check_expedition(seed)
+}
 
 test "those expeditions reach every outcome" {
   var seen = Set<Outcome>()
