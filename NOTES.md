@@ -21,6 +21,7 @@
 15. Nothing in the game says that a pledge counts on every vote.
 16. `b` blames the daylight only when more hours are all that I lack.
 17. The banner says that a motion will be brought exactly when Enter would open it.
+18. By day, every shut door on my map shows a `▒`, and no open door does, whatever else is drawn there.
 
 ## Other rules
 - She camps where dusk finds her, and a motion that would cut her camp off from the courtyard is out of order.
@@ -38,7 +39,7 @@
 - A promise that breaks on a passed night is announced at dawn, and is in no minutes.
 - A family's favors and its broken promise are added together to decide whether it slows her down.
 - A door that's shut on her thread leaves the thread where it is, whoever moved to shut it. `b` is refused until that door is opened, or she has wound the thread in past it. She's told of the first such door that she'd come to, however many hours she has.
-- On the map, a shut door that the thread runs through has a `·` on gold, between two `▒`.
+- On the map, a shut door that the thread runs through has a `·` on gold, between two `▒`. In a side wall, a notice of that door makes it `▼`, `▒`, `▲`, with no dot, and the arrow for a room beside it takes the place of the upper `▒`.
 - After `b`, "You follow your thread back." takes the place of the Courtyard's description, and the rest of the message is a step's.
 - The game ends when she walks into the throne room, and not when its door opens.
 - Only palaces that take the Royal Surveyor 10 to 14 nights are offered. So a change to the rules, or to how he plays, can change which palace a number gives.

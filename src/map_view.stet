@@ -89,12 +89,15 @@ fn draw_barrier(edit page: Frame, a: Room, b: Room, barrier: Barrier) {
 }
 
 // A door that has been shut on the thread still has to look shut. In a side wall the thread takes
-// the door's only cell, so that door is drawn taller.
+// the door's only cell, so that door is drawn taller. A notice's arrows leave no room for that, so
+// there the dot gives way.
 pub fn draw_thread(edit page: Frame, game: Game) {
   for at in 1..game.thread.size {
     (a, b) = (game.thread[at - 1], game.thread[at])
     (x, y, width) = doorway(a, b)
     is_shut = not game.palace.is_open(a, b)
+    is_marked = game.agenda is :notice(motion) and motion.subject() == :door(min(a, b), max(a, b))
+    if is_shut and width == 1 and is_marked { continue }
     page.put(
       x + width / 2,
       y,
