@@ -1,27 +1,21 @@
 # Notes
 
-## Open questions
-- Should `b` say more when an open thread takes over 10 hours? It says that there isn't enough daylight, since hours are all that she lacks. But no day is that long, so waiting won't help, and she has to wind some of it in on foot.
-
 ## Rules that must always hold
 1. No decision shuts me away from the council courtyard.
 2. A family votes for my motion exactly when the fruit, water and shade that it would gain, plus the favors that it owes me, come to more than nothing.
 3. Every adult is counted once, and a motion carries exactly when it has the ayes that it needs. No family loses its last adult or its last room.
 4. The palace changes only when a motion carries, and only in the one way that I proposed or that the Speaker announced that dawn.
 5. I walk only through open doors, and only while there's daylight.
-6. What I'm told about a vote, mine or a Speaker's, before it and after it, is how it's really counted.
-7. However badly I've played, and whatever the Speakers move, I can still reach the throne room.
+6. However badly I've played, and whatever the Speakers move, I can still reach the throne room.
+7. What I'm told about a vote, mine or a Speaker's, before it and after it, is how it's really counted.
 8. The forecast warns me exactly when my motion, if carried, would leave a promise that I had kept waiting or broken, and it says truly which.
-9. Old minutes always say what they said on their night.
-10. Reading the minutes changes nothing in my game.
+9. A pledge is offered on its true terms. A hint names the family that `p` would bind me to, any night that it gives is that promise's deadline, and nothing in the game says that a pledge counts on every vote.
+10. The minutes are only a record: they always say what they said on their night, and reading them changes nothing in my game.
 11. The Speakers bring each door or room to a vote at most once in a game.
-12. My thread always runs from the Courtyard to my room, and through no room twice.
-13. Whenever `b` moves me, I end in the Courtyard, having spent exactly one hour for each room that I entered.
-14. A hint that offers a pledge names the family that `p` would bind me to, and any night that it gives is that promise's deadline.
-15. Nothing in the game says that a pledge counts on every vote.
-16. `b` blames the daylight only when more hours are all that I lack.
-17. The banner says that a motion will be brought exactly when Enter would open it.
-18. By day, every shut door on my map shows a `▒`, and no open door does, whatever else is drawn there.
+12. The banner says that a motion will be brought exactly when Enter would open it.
+13. My thread always runs from the Courtyard to my room, and through no room twice.
+14. Whenever `b` moves me, I end in the Courtyard, having spent exactly one hour for each room that I entered. When it refuses, it blames the daylight only if more hours are all that I lack.
+15. By day, every shut door on my map shows a `▒`, and no open door does, whatever else is drawn there.
 
 ## Other rules
 - She camps where dusk finds her, and a motion that would cut her camp off from the courtyard is out of order.
@@ -38,8 +32,7 @@
 - `m` does nothing on the minutes of the vote that has just been held, or at the ending.
 - A promise that breaks on a passed night is announced at dawn, and is in no minutes.
 - A family's favors and its broken promise are added together to decide whether it slows her down.
-- A door that's shut on her thread leaves the thread where it is, whoever moved to shut it. `b` is refused until that door is opened, or she has wound the thread in past it. She's told of the first such door that she'd come to, however many hours she has.
 - On the map, a shut door that the thread runs through has a `·` on gold, between two `▒`. In a side wall, a notice of that door makes it `▼`, `▒`, `▲`, with no dot, and the arrow for a room beside it takes the place of the upper `▒`.
-- After `b`, "You follow your thread back." takes the place of the Courtyard's description, and the rest of the message is a step's.
+- After `b`, "You follow your thread back." takes the place of the Courtyard's description.
 - The game ends when she walks into the throne room, and not when its door opens.
 - Only palaces that take the Royal Surveyor 10 to 14 nights are offered. So a change to the rules, or to how he plays, can change which palace a number gives.
