@@ -1,7 +1,7 @@
 // Plays random games by keys, and checks that what the day's screen tells her comes true.
 import random
 import ./pages { Chapter }
-import ./reports { app_for, press_keys, screen_of, words_on_screen }
+import ./player { app_for, press_keys, rows_on_screen, words_on_screen }
 import ./samples
 
 // The app after each key that leaves her on the day's screen.
@@ -24,7 +24,7 @@ fn families_named(text: Str) -> List<Family> {
 
 // Takes up any pledge that the screen offers, and returns that offer.
 fn check_offer(take app: App) -> Text? {
-  offer = try screen_of(edit app).first_where(row => row.contains("Press p"))
+  offer = try rows_on_screen(app).first_where(row => row.contains("Press p"))
   before = copy app.game
   press_keys(edit app, "p")
   bound = Family.all.filter(family => app.game.pledge_of(family) != before.pledge_of(family))
@@ -79,7 +79,7 @@ test "the rules say that a pledge adds to her motions" {
   var app = app_for(Game.new(samples.sample_setup())), sentences = List<Text>()
   for chapter in Chapter.all {
     app.cover = :rules(chapter)
-    sentences.append(check_worth_of_pledges(words_on_screen(edit app)))
+    sentences.append(check_worth_of_pledges(words_on_screen(app)))
   }
 
   expect not sentences.is_empty()
@@ -95,17 +95,17 @@ test "the hint for p fits its row for every family, even after night 1000" {
     favorite = app.game.wishes_of(family).favorite
     while app.game.satchel[Int(favorite)] > 0 { _ = app.game.give(favorite) }
     night = 1003 + Int(family)
-    expect screen_of(edit app)[22]
+    expect rows_on_screen(app)[22]
       == " Press p to promise the {family.title} a ♥ room by night {night} (+5 on your motions)."
   }
 }
 
 // Goes on to dusk, and returns the banner's row as it was by day.
 fn check_banner(take app: App) -> Text {
-  banner = screen_of(edit app)[1]
+  banner = rows_on_screen(app)[1]
   mover = Family.all[(app.game.day - 1) % 5].title
   app.press(:enter)
-  dusk = words_on_screen(edit app)
+  dusk = words_on_screen(app)
   is_heard = dusk.contains("The {mover} move:")
   has_lapsed = dusk.contains("The {mover}' motion lapses:")
   expect banner.contains(" The {mover} will bring a motion at dusk ") == is_heard

@@ -6,7 +6,7 @@ import ./family { Amounts, Family }
 import ./game { Game }
 import ./grid { Room }
 import ./model
-import ./reports { app_for, press_keys, screen_of, words_on_screen }
+import ./player { above_keys, app_for, press_keys, screen_of, words_on_screen }
 import ./ruins
 import ./samples
 import ./seats { Seats }
@@ -47,7 +47,7 @@ fn pliant_game(edit rng: Rng) -> Game {
 fn check_pledge(edit app: App, edit diary: Diary) -> Text {
   host = app.game.host_of(app.game.position) else return ""
   press_keys(edit app, "p")
-  shown = words_on_screen(edit app)
+  shown = words_on_screen(app)
   if diary.deadlines.has(host) {
     expect shown.contains("already made this family a promise")
   } else if app.game.relation(host).promised_by is none {
@@ -88,7 +88,7 @@ fn spend_night(edit app: App, diary: Diary, edit rng: Rng) -> Text {
   room = rng.choice(app.game.wishes_of(suitor).wanted_rooms) else panic("each wants a room")
   recipient = if rng.chance(0.6) { suitor } else { Family.langurs }
   app.screen = :council(:room(room, recipient))
-  forecast = words_on_screen(edit app)
+  forecast = words_on_screen(app)
   check_warning(forecast, diary, app.game, room, recipient)
   if rng.chance(0.8) { app.press(:enter) }
   if app.screen is :council(_) { press_keys(edit app, "n") }
@@ -117,7 +117,7 @@ fn check_news(shown: Str, diary: Diary, dusk: Game, dawn: Game) {
 // Checks what the ending would say if she won now.
 fn check_ending(take app: App, diary: Diary) {
   app.screen = :ending
-  sentences = words_on_screen(edit app).split('.').map(sentence => "{sentence}")
+  sentences = words_on_screen(app).split('.').map(sentence => "{sentence}")
   praise = sentences.filter(sentence => sentence.contains("kept your word")).join("")
   blame = sentences.filter(sentence => sentence.contains("you promised")).join("")
   for family in Family.all {
@@ -130,20 +130,18 @@ fn check_ending(take app: App, diary: Diary) {
   }
 }
 
-fn page_without_keys(edit app: App) -> Text { screen_of(edit app)[..23].join("\n") }
-
 // Reads back to the first vote and on to the latest, with keys between that would otherwise play.
 fn check_old_minutes(before: App, diary: Diary) {
   var app = copy before
   press_keys(edit app, "m")
-  expect words_on_screen(edit app).contains("No vote has been held") == diary.minutes.is_empty()
+  expect words_on_screen(app).contains("No vote has been held") == diary.minutes.is_empty()
   for page in reverse diary.minutes {
-    expect page_without_keys(edit app) == page
+    expect above_keys(screen_of(app)) == page
     press_keys(edit app, "ws12345pfn a")
   }
 
   press_keys(edit app, "d".repeat(diary.minutes.size))
-  if diary.minutes.last() is some(latest) { expect page_without_keys(edit app) == latest }
+  if diary.minutes.last() is some(latest) { expect above_keys(screen_of(app)) == latest }
   app.press(:enter)
   expect app == before
 }
@@ -162,11 +160,11 @@ fn check_promises(seed: u32) -> List<Text> {
     dusk = copy app.game
     diary.ever_delivered.extend(Family.all.filter(each => diary.standing(dusk, each) is :kept))
     shown.push(spend_night(edit app, diary, edit rng))
-    report = words_on_screen(edit app)
+    report = words_on_screen(app)
     check_news(report, diary, dusk, app.game)
     check_ending(app, diary)
     shown.push(report)
-    if app.screen is :minutes(_, _) { diary.minutes.push(page_without_keys(edit app)) }
+    if app.screen is :minutes(_, _) { diary.minutes.push(above_keys(screen_of(app))) }
     app.screen = :day
     check_old_minutes(app, diary)
   }
@@ -214,5 +212,5 @@ test "the dawn has room for three broken promises, a gift and a stranger's greet
   press_keys(edit app, "\rn")
   expect app.message.starts_with("You've broken your word to the Langurs, Macaques and Howlers,")
   expect app.message.contains("You pick up a") and app.message.ends_with("would love a ribbon.")
-  expect words_on_screen(edit app).contains("{app.message} ←↑↓→ walk")
+  expect words_on_screen(app).contains("{app.message} ←↑↓→ walk")
 }

@@ -1,32 +1,17 @@
 // Plays by keys, and compares what the screen says before and after each vote with the model.
 import random
-import extra/term_ui as ui
 import ./app { App }
-import ./challenge { Challenge }
 import ./debate
 import ./family { Family, Gift }
 import ./game { Game }
 import ./grid { Room }
 import ./model { Reckoning, Refusal, Sitting }
 import ./palace { Motion }
+import ./player { app_for, press_keys, right_of_map, rows_on_screen, squeezed, words_on_screen }
 import ./samples
 import ./seats { Seats }
 import ./story
-import ./view
 import ./vote { Stand }
-
-pub fn screen_of(edit app: App) -> List<Text> {
-  var session = ui.Session.new((80, 24))
-  frame = session.render((edit provider) => with ui.View = edit provider { view.show(edit app) })
-  frame.text().lines().map(line => "{line}")
-}
-
-// The comparisons ignore how many spaces there are between words.
-fn squeezed(text: Str) -> Text { text.words().list().join(" ") }
-
-fn right_of_map(row: Str) -> Text {
-  squeezed(row.pad_end(80).char_list()[52..].map(char => "{char}").join(""))
-}
 
 fn with_sign(number: Int) -> Text {
   if number > 0 { "+{number}" } else { "{number}" }
@@ -155,9 +140,9 @@ fn check_proposal(edit app: App) -> List<Text> {
   dusk = copy app.game
   :council(drafted) = app.screen else panic("she's at the council")
   motion = drafted.motion(dusk) else return []
-  before = screen_of(edit app)
+  before = rows_on_screen(app)
   app.press(:enter)
-  after = screen_of(edit app)
+  after = rows_on_screen(app)
   if model.refusal_of(dusk, motion) is some(refusal) {
     expect before[21].contains("Out of order") and before[21].contains(refusal_words(refusal))
     expect after == before and app.game == dusk
@@ -176,9 +161,9 @@ fn check_hearing(edit app: App, stand: Stand) -> List<Text> {
   dusk = copy app.game
   :notice(motion) = dusk.agenda else panic("a hearing follows a notice")
   if stand is :opposed { app.press(:char('o')) }
-  before = screen_of(edit app)
+  before = rows_on_screen(app)
   app.press(:enter)
-  after = screen_of(edit app)
+  after = rows_on_screen(app)
 
   sitting = model.speakers_sitting_on(dusk, motion, stand)
   check_forecast(before, dusk, motion, sitting, "favors")
@@ -192,33 +177,19 @@ fn check_hearing(edit app: App, stand: Stand) -> List<Text> {
   }
 
   press_keys(edit app, "\rm")
-  expect screen_of(edit app)[..23] == after[..23]
+  expect rows_on_screen(app)[..23] == after[..23]
   app.press(:escape)
   before + after
 }
 
-fn check_lapse(edit app: App) {
-  row = squeezed(screen_of(edit app)[18])
+fn check_lapse(app: App) {
+  row = squeezed(rows_on_screen(app)[18])
   if app.game.agenda is :notice(motion) {
     mover = app.game.speaker().title
     expect model.refusal_of(app.game, motion) == :shuts_her_away
     expect row == "The {mover}' motion lapses: it would shut your camp away from the Courtyard."
   } else {
     expect row == ""
-  }
-}
-
-pub fn app_for(take game: Game) -> App {
-  App { ..App.new(Challenge { number: 0, start: game, record: 10 }), cover: none }
-}
-
-pub fn press_keys(edit app: App, keys: Str) {
-  for key in keys.chars {
-    app.press(match key {
-      '\r' => :enter
-      '\t' => :tab
-      else => :char(key)
-    })
   }
 }
 
@@ -233,7 +204,7 @@ fn check_councils(seed: u32) -> List<Text> {
       shown.append(check_hearing(edit app, Stand.all[rng.below(2)]))
     }
 
-    check_lapse(edit app)
+    check_lapse(app)
     for _ in 0..rng.below(4) { app.press(:tab) }
     for _ in 0..rng.below(3) { app.press(:char("wasd".char_list()[rng.below(4)])) }
     app.press(:char("12345".char_list()[rng.below(5)]))
@@ -331,17 +302,15 @@ test "with two promises waiting, she's reminded of the one that's due first" {
     .contains("Howlers are waiting for a room again, by night 31.")
   expect app.game.pledge_of(:capuchins) == :promised(32)
   press_keys(edit app, each("\r", "\r\r"))
-  expect right_of_map(screen_of(edit app)[16]) == "♥ Howlers by night 31!"
+  expect right_of_map(rows_on_screen(app)[16]) == "♥ Howlers by night 31!"
 }
-
-pub fn words_on_screen(edit app: App) -> Text { squeezed(screen_of(edit app).join(" ")) }
 
 test "a family that already has its room warns her that its pledge can turn against her" {
   var setup = samples.sample_setup()
   setup.wishes[Int(Family.langurs)].wanted_rooms = [11]
   var app = app_for(Game.new(setup))
   press_keys(edit app, "p")
-  expect words_on_screen(edit app).contains("after night 3, they'll count 5 against you.")
+  expect words_on_screen(app).contains("after night 3, they'll count 5 against you.")
 }
 
 test "the ending doesn't deny that she delivered a room, if she then took it back" {
@@ -351,7 +320,7 @@ test "the ending doesn't deny that she delivered a room, if she then took it bac
   }
 
   app.screen = :ending
-  shown = words_on_screen(edit app)
+  shown = words_on_screen(app)
   expect shown.contains("The Langurs") and not shown.contains("never got")
 }
 
@@ -361,7 +330,7 @@ test "the rules page allows for a room that's taken back, and so for two promise
   _ = app.game.propose(:grant(1, :macaques))
   expect Family.all.count(family => app.game.pledge_of(family) is :promised(_)) == 2
   press_keys(edit app, "?")
-  rules = words_on_screen(edit app)
+  rules = words_on_screen(app)
   expect not rules.contains("Only one promise") and rules.contains("you owe it one again")
 }
 
@@ -377,6 +346,6 @@ test "no forecast gives away the wishes of a family that she hasn't met" (seed: 
   for key in "\rw1w2a3a4s5s1d2d3d4d5".chars {
     press_keys(edit app, "{key}")
     press_keys(edit twin, "{key}")
-    expect screen_of(edit app) == screen_of(edit twin)
+    expect rows_on_screen(app) == rows_on_screen(twin)
   }
 }

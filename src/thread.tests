@@ -1,9 +1,8 @@
 import random
 import ./app { App }
-import ./challenge { Challenge }
 import ./day_view
 import ./ink
-import ./reports { app_for, press_keys, screen_of, words_on_screen }
+import ./player { app_for, palace_after, press_keys, rows_on_screen, words_on_screen }
 import ./samples
 import ./story
 
@@ -42,17 +41,10 @@ fn carry(edit game: Game, motion: Motion) {
   expect minutes.vote.is_carried()
 }
 
-// The keys start at the title page.
-fn palace_after(number: u32, keys: Str) -> App {
-  var app = App.new(Challenge.new(number))
-  press_keys(edit app, keys)
-  app
-}
-
 // The column and row of each dot on the map, in reading order.
-fn dots_on_map(edit app: App) -> List<(Int, Int)> {
+fn dots_on_map(app: App) -> List<(Int, Int)> {
   var dots = List<(Int, Int)>()
-  for row, line in screen_of(edit app)[..18] {
+  for row, line in rows_on_screen(app)[..18] {
     for column, char in line.char_list() {
       if char == '·' { dots.push((column, row)) }
     }
@@ -63,44 +55,44 @@ fn dots_on_map(edit app: App) -> List<(Int, Int)> {
 
 test "the map shows the thread in the middle of its doorways, but only by day" {
   var app = palace_after(4, "\rwwa" + each("", "f"))
-  expect dots_on_map(edit app) == [(10, 7), (15, 9), (15, 13)]
+  expect dots_on_map(app) == [(10, 7), (15, 9), (15, 13)]
   app.press(:enter)
-  expect dots_on_map(edit app) == []
+  expect dots_on_map(app) == []
 }
 
 test "a door that's shut on the thread shows both" {
   var game = game_after([:north, :east])
   for motion in [Motion.shut(11, 16), :shut(11, 12)] { carry(edit game, motion) }
   var app = app_for(game)
-  screen = screen_of(edit app).map(line => line.char_list())
+  screen = rows_on_screen(app).map(line => line.char_list())
   expect screen[13][14..17] == "▒·▒".char_list()
   expect screen[10..13].map(line => line[20]) == "▒·▒".char_list()
 }
 
 // From top to bottom, the wall between two rooms that are side by side.
-fn side_wall(edit app: App, west: Str, east: Str) -> Text {
+fn side_wall(app: App, west: Str, east: Str) -> Text {
   titles = app.game.palace.rooms.map(chamber => "{chamber.place.title}")
   room = titles.find_where(title => title == east) else panic("there's no such room")
   expect titles[room - 1] == west
   (x, y) = (10 * (room % 5), 4 * (room / 5) + 2)
-  screen_of(edit app)[y..y + 3].map(line => "{line.char_list()[x]}").join("")
+  rows_on_screen(app)[y..y + 3].map(line => "{line.char_list()[x]}").join("")
 }
 
 test "between a Speaker's arrows, the thread's dot gives way to a shut door" {
   var app = palace_after(1031, "\raw2bwds\r\t\t\t\r\r")
-  expect side_wall(edit app, "Lily Pool", "Treasury") == "▼▒▲"
-  expect dots_on_map(edit app) == [(15, 13)]
+  expect side_wall(app, "Lily Pool", "Treasury") == "▼▒▲"
+  expect dots_on_map(app) == [(15, 13)]
 }
 
 test "beside a room that a Speaker's arrows mark, a shut door keeps the thread's dot" {
   var app = palace_after(20, "\rwa\rd\r\r")
-  expect side_wall(edit app, "Baths", "Pantry") == "►·▒"
+  expect side_wall(app, "Baths", "Pantry") == "►·▒"
 }
 
 test "a new or restarted game begins with the thread wound in" {
   var app = App { ..palace_after(4, "\rwwa"), screen: :ending }
   press_keys(edit app, each("n\r", "r\r"))
-  expect app.game.thread == [courtyard] and dots_on_map(edit app) == []
+  expect app.game.thread == [courtyard] and dots_on_map(app) == []
 }
 
 fn whereabouts(app: App) -> (Text, Int) {
@@ -111,22 +103,22 @@ fn check_refusal(edit app: App, message: Str) {
   before = copy app.game
   press_keys(edit app, "b")
   expect app.game == before and app.message == message
-  expect words_on_screen(edit app).contains(message)
+  expect words_on_screen(app).contains(message)
 }
 
 test "b takes an hour for each room, and winds the thread in" {
   var app = palace_after(4, "\rwwa")
   expect whereabouts(app) == ("Orangery", 4)
   press_keys(edit app, "b")
-  expect whereabouts(app) == ("Courtyard", 1) and dots_on_map(edit app) == []
-  expect screen_of(edit app)[19]
+  expect whereabouts(app) == ("Courtyard", 1) and dots_on_map(app) == []
+  expect rows_on_screen(app)[19]
     == " You follow your thread back. Today's Speaker is one of the Langurs."
   check_refusal(edit app, "You're already in the Courtyard.")
 }
 
 test "ordinary steps wind the thread in too, but can leave her an hour short" {
   var app = palace_after(4, "\rwwads")
-  expect whereabouts(app) == ("Fig Court", 0) and dots_on_map(edit app) == [(15, 13)]
+  expect whereabouts(app) == ("Fig Court", 0) and dots_on_map(app) == [(15, 13)]
   check_refusal(
     edit app,
     "Following your thread back takes 1 hour, and there isn't enough daylight.",
@@ -138,7 +130,7 @@ test "b follows the thread even if there's a shorter way" {
   expect whereabouts(app) == ("Cloister", 4)
   (key, hours) = each(("b", 1), ("s", 3))
   press_keys(edit app, key)
-  expect whereabouts(app) == ("Courtyard", hours) and dots_on_map(edit app) == []
+  expect whereabouts(app) == ("Courtyard", hours) and dots_on_map(app) == []
 }
 
 test "if it's too late to follow the thread, she can in the morning" {
@@ -147,30 +139,30 @@ test "if it's too late to follow the thread, she can in the morning" {
     edit app,
     "Following your thread back takes 4 hours, and there isn't enough daylight.",
   )
-  dots = dots_on_map(edit app)
+  dots = dots_on_map(app)
   expect whereabouts(app) == ("Orangery", 2) and dots.size == 4
   press_keys(edit app, "\rn")
-  expect app.game.day == 2 and dots_on_map(edit app) == dots
+  expect app.game.day == 2 and dots_on_map(app) == dots
   press_keys(edit app, "b")
   expect whereabouts(app) == ("Courtyard", 6)
-  expect words_on_screen(edit app).contains("You pick up a comb.")
+  expect words_on_screen(app).contains("You pick up a comb.")
 }
 
 test "she meets the Speaker as she arrives, and a motion that would have lapsed stands" {
   var app = palace_after(13, "\rpw\rw\r\rw\r")
   expect whereabouts(app).0 == "Treasury"
-  expect words_on_screen(edit app).contains("The Macaques' motion lapses")
+  expect words_on_screen(app).contains("The Macaques' motion lapses")
   council = copy app
   press_keys(edit app, "b")
   expect app == council
 
   app.press(:escape)
   press_keys(edit app, "b")
-  shown = words_on_screen(edit app)
+  shown = words_on_screen(app)
   expect whereabouts(app) == ("Courtyard", 6)
   expect shown.contains("You pick up a comb.") and shown.contains("The Macaques prize")
   app.press(:enter)
-  expect words_on_screen(edit app).contains("The Macaques move:")
+  expect words_on_screen(app).contains("The Macaques move:")
 }
 
 test "a door that's shut on the thread stops b, until it's opened or she has wound in past it" {
@@ -198,7 +190,7 @@ test "a Speaker's motion can shut a door on the thread, and she can still walk r
       + "You'll have to walk round.",
   )
   press_keys(edit app, "asd")
-  expect whereabouts(app) == ("Courtyard", 7) and dots_on_map(edit app) == []
+  expect whereabouts(app) == ("Courtyard", 7) and dots_on_map(app) == []
 }
 
 test "with too few hours and a shut door, she's told of the door" {
@@ -251,7 +243,7 @@ fn model_dots(rooms: [Room]) -> List<(Int, Int)> {
 // Reads each wall between two rooms, from corner to corner.
 fn check_doors(take app: App) {
   game = app.game
-  screen = screen_of(edit app).map(line => line.char_list())
+  screen = rows_on_screen(app).map(line => line.char_list())
   thread_dots = model_dots(game.thread)
   for (a, b) in grid.adjoining_pairs() {
     (x, y) = model_dots([a, b])[0]
@@ -340,7 +332,7 @@ fn check_expedition(seed: u32) -> List<Outcome> {
     }
 
     if app.game.is_won() { return outcomes }
-    expect dots_on_map(edit app).sorted() == model_dots(model_thread(trail)).sorted()
+    expect dots_on_map(app).sorted() == model_dots(model_thread(trail)).sorted()
     check_doors_under_notices(app)
     for _ in 0..10 {
       carry(edit app.game, samples.any_motion(edit rng)) catch _ {}

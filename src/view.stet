@@ -42,7 +42,7 @@ fn draw(edit frame: Frame, app: App) {
   }
 }
 
-fn page_of(app: App) -> Frame {
+pub fn page_of(app: App) -> Frame {
   var page = ink.blank_page()
   match app.cover {
     some(:title) => pages.draw_title(edit page, app.challenge)

@@ -1,69 +1,57 @@
 import random
 import ./challenge { Challenge }
 import ./game { Game }
+import ./player {
+  above_keys, after_bytes, after_keys, palace_after, play, play_on_terminal, press_keys, sample_app,
+  sample_screen, screen_of,
+}
 import ./samples
 import ./story
 
-fn sample_app() -> App {
-  var app = App.new(Challenge { number: 7, start: Game.new(samples.sample_setup()), record: 10 })
-  app.press(:enter)
-  app
-}
-
-// Types the keys, and returns the text that's then on the screen.
-fn play(edit app: App, keys: Str, size: (Int, Int) = (80, 24)) -> Text {
-  var session = ui.Session.new(size)
-  session.send_keys(keys, uses_alt: false)
-  session.render((edit provider) => with ui.View = edit provider { show(edit app) }).text()
-}
-
-fn screen_after(keys: Str) -> Text {
-  var app = sample_app()
-  play(edit app, keys)
-}
-
 test "arrows and letters walk, and a meeting fills in the notebook" {
-  expect not screen_after("").contains("♥ Pantry")
-  screen = screen_after(each("\x1b[C", "d", "l"))
+  expect not sample_screen("").contains("♥ Pantry")
+  var app = sample_app()
+  screen = play_on_terminal(edit app, each("\x1b[C", "d", "l"))
   expect screen.contains("8 hours until dusk") and screen.contains("M  YOU")
   expect screen.contains("♣×3 ≈×2 ▲×1  ♦ bell") and screen.contains("♥ Pantry")
 }
 
 test "she's told why she can't go on" {
-  expect screen_after("s").contains("That's a wall")
-  expect screen_after("dw").contains("shut by order of Parliament")
-  expect screen_after("dadadad").contains("isn't enough daylight")
+  expect sample_screen("s").contains("That's a wall")
+  expect sample_screen("dw").contains("shut by order of Parliament")
+  expect sample_screen("dadadad").contains("isn't enough daylight")
 }
 
 test "a digit gives a gift, and p collects a pledge" {
-  expect screen_after("").contains("1 mirror ×1")
-  expect screen_after("2").contains("You aren't carrying that gift")
-  expect screen_after("06") == screen_after("")
-  screen = screen_after("1p")
+  expect sample_screen("").contains("1 mirror ×1")
+  expect sample_screen("2").contains("You aren't carrying that gift")
+  expect sample_screen("06") == sample_screen("")
+  screen = sample_screen("1p")
   expect screen.contains("Langurs   7 votes owe 7+5") and screen.contains("♥ Langurs by night 3!")
 }
 
 test "f steps through the families that she has met" {
-  expect screen_after("dff").contains("The Macaques forage in the bright rooms")
-  expect screen_after("dfff") == screen_after("d")
+  expect sample_screen("dff").contains("The Macaques forage in the bright rooms")
+  expect sample_screen("dfff") == sample_screen("d")
 }
 
 test "a small terminal gets a warning, and a large one has the page in its middle" {
   var app = sample_app()
-  expect play(edit app, "", each((79, 24), (80, 23), (30, 1))).contains("enlarge this to 80×24")
-  expect play(edit app, "", (100, 30)).lines()[3].starts_with("           Day 1")
+  expect play_on_terminal(edit app, "", each((79, 24), (80, 23), (30, 1)))
+    .contains("enlarge this to 80×24")
+  expect play_on_terminal(edit app, "", (100, 30)).lines()[3].starts_with("           Day 1")
 }
 
 test "the pointer stops at the doors that she knows, and Tab finds the shut one" {
-  expect screen_after("\rd").contains("Shut the door between the Courtyard and the Baths.")
-  expect screen_after("\rddw3").contains("Give the Cistern to the Howlers.")
-  expect screen_after("w\r\t").contains("Open the door between the Orchard and the Cistern.")
-  expect screen_after("w\r\t\t\t\t\t") == screen_after("w\r\t")
+  expect sample_screen("\rd").contains("Shut the door between the Courtyard and the Baths.")
+  expect sample_screen("\rddw3").contains("Give the Cistern to the Howlers.")
+  expect sample_screen("w\r\t").contains("Open the door between the Orchard and the Cistern.")
+  expect sample_screen("w\r\t\t\t\t\t") == sample_screen("w\r\t")
 }
 
 test "the forecast covers only the families that she has met" {
-  expect screen_after("w\r\t").contains("13 needed: 7 aye 18 unknown")
-  screen = screen_after("daw\r\t")
+  expect sample_screen("w\r\t").contains("13 needed: 7 aye 18 unknown")
+  screen = sample_screen("daw\r\t")
   expect screen.contains("7 aye 12 unknown 6 nay") and screen.contains("Macaques   6 NAY by 3")
 }
 
@@ -71,11 +59,11 @@ test "a motion that's out of order can't be proposed, and costs nothing" {
   var app = sample_app()
   expect play(edit app, "w\rs\r").contains("it would shut your camp away from the Courtyard")
   expect app.game.day == 1 and app.game.palace.is_open(11, 16)
-  expect screen_after("w\r2\r").contains("no family may be left without a room")
+  expect sample_screen("w\r2\r").contains("no family may be left without a room")
 }
 
 test "pointing at an unknown room doesn't give away its name" {
-  screen = screen_after("\rddwdd1")
+  screen = sample_screen("\rddwdd1")
   expect screen.contains("what's on your map") and not screen.contains("Pantry")
 }
 
@@ -88,23 +76,23 @@ test "a vote is explained, and the next day she can use the door" {
 }
 
 test "she can go back to her day, or pass the night without a motion" {
-  expect screen_after("d\r\x1ba") == screen_after("da")
-  expect screen_after("\rn").contains("Day 2")
-  expect screen_after("p\rn\rn\rn").contains("You've broken your word to the Langurs")
+  expect sample_screen("d\r\x1ba") == sample_screen("da")
+  expect sample_screen("\rn").contains("Day 2")
+  expect sample_screen("p\rn\rn\rn").contains("You've broken your word to the Langurs")
 }
 
 test "the rules have three pages, and leave her draft as it was" {
-  expect screen_after("?").contains("PLEDGES") and screen_after("?\r").contains("VOTING")
-  last = screen_after("?\r\r").lines()
+  expect sample_screen("?").contains("PLEDGES") and sample_screen("?\r").contains("VOTING")
+  last = sample_screen("?\r\r").lines()
   expect last[3].starts_with(" NOTICE") and last[19].ends_with("may come up on another day.")
-  expect screen_after("w\r\t?" + each("\r\r\r", "\x1b")) == screen_after("w\r\t")
+  expect sample_screen("w\r\t?" + each("\r\r\r", "\x1b")) == sample_screen("w\r\t")
 }
 
 test "q asks first once she has begun" {
   (keys, has_quit) =
     each(("q", true), ("dq", false), ("dqy", true), ("dqny", false), ("dq\ry", false))
   var app = sample_app()
-  _ = play(edit app, keys)
+  press_keys(edit app, keys)
   expect app.has_quit == has_quit
 }
 
@@ -122,18 +110,13 @@ test "walking into the throne room ends the game, and she can play again" {
 
 test "she can play with Caps Lock on, and with the keypad's Enter" {
   var app = App.new(Challenge.new(1))
-  day = play(edit app, "\rWP")
+  day = play_on_terminal(edit app, "\rWP")
   expect app.game.palace.rooms[app.game.position].place is :cloister
   expect day.contains("8 hours until dusk") and day.contains("♥ Capuchins by night 3!")
-  expect play(edit app, "\n").contains("Parliament is in session")
-  expect play(edit app, "Q").contains("L E A V E") and not app.has_quit
-  _ = play(edit app, "Y")
+  expect play_on_terminal(edit app, "\n").contains("Parliament is in session")
+  expect play_on_terminal(edit app, "Q").contains("L E A V E") and not app.has_quit
+  _ = play_on_terminal(edit app, "Y")
   expect app.has_quit
-}
-
-fn after_keys(take app: App, keys: Str) -> App {
-  _ = play(edit app, keys)
-  app
 }
 
 fn app_on_each_screen() -> List<App> {
@@ -147,18 +130,31 @@ fn app_on_each_screen() -> List<App> {
   apps
 }
 
+// The other tests rely on this when they press keys directly.
+test "on every screen, a terminal passes each key on to the app, and shows its page" {
+  singles = "abcdefghijklmnopqrstuvwxyz0123456789? \r\t\x1b".char_list().map(char => "{char}")
+  bursts: List<Text> = ["d\r\x1ba", "?d\x1b", "dpaa3dw\r\t\r"]
+  for before in app_on_each_screen() {
+    for keys in singles + bursts {
+      var typed = copy before, pressed = copy before
+      expect play_on_terminal(edit typed, keys) == play(edit pressed, keys)
+      expect typed == pressed
+    }
+  }
+}
+
 test "on every screen, a capital is its small letter and a line feed is Enter" {
   for app in app_on_each_screen() {
-    expect after_keys(app, "\n") == after_keys(app, "\r")
+    expect after_bytes(app, "\n") == after_bytes(app, "\r")
     for letter in "abcdefghijklmnopqrstuvwxyz".chars {
-      expect after_keys(app, "{letter}".upper_ascii()) == after_keys(app, "{letter}")
+      expect after_bytes(app, "{letter}".upper_ascii()) == after_bytes(app, "{letter}")
     }
   }
 }
 
 test "other control keys, and capitals outside A to Z, do nothing" {
   for app in app_on_each_screen() {
-    for key in ["\x01", "\x0b", "\x0e", "\x10", "\x11", "Ä"] { expect after_keys(app, key) == app }
+    for key in ["\x01", "\x0b", "\x0e", "\x10", "\x11", "Ä"] { expect after_bytes(app, key) == app }
   }
 }
 
@@ -215,8 +211,6 @@ test "there's no warning if the family would keep another wanted room, or can't 
   expect screen.contains("If this carries") == is_warned
 }
 
-fn above_keys(screen: Str) -> Text { screen.lines()[..23].join("\n") }
-
 test "m opens the latest minutes, and she can turn to the others" {
   var app = app_with_promise_kept()
   tonight = play(edit app, "sp\rn\rddw4\r")
@@ -227,12 +221,12 @@ test "m opens the latest minutes, and she can turn to the others" {
   expect latest.lines()[23].trim() == "← earlier  → later  Enter/Esc/m back"
 
   (left, right) = each(("a", "d"), ("h", "l"), ("\x1b[D", "\x1b[C"))
-  first = play(edit app, left)
+  first = play_on_terminal(edit app, left)
   expect first.contains("Night 1   CARRIED") and first.contains("15 aye 5 abstain 5 nay")
   expect first.lines()[11].starts_with(" Howlers") and first.contains("+5    +17\n  4 AYE")
   expect first.contains("You've kept your word to the Howlers, so their pledge stands.")
-  expect play(edit app, left) == first
-  expect play(edit app, right.repeat(2)) == latest
+  expect play_on_terminal(edit app, left) == first
+  expect play_on_terminal(edit app, right.repeat(2)) == latest
 
   day = play(edit app, "\x1b")
   expect day.contains("Day 4") and day.contains("10 hours until dusk")
@@ -285,33 +279,32 @@ test "b does nothing on other screens, even when she's out with time to spare" {
 test "with just enough daylight, B takes her back before the day ends" {
   away = palace_after(5, "\rawdd")
   expect story.room_name(away.game, away.game.position) == "the Library" and away.game.hours == 4
-  back = after_keys(away, "B")
+  back = after_bytes(away, "B")
   expect story.room_name(back.game, back.game.position) == "the Courtyard"
   expect back.game.hours == 0 and back.game.day == 1 and back.screen is :day
 }
 
 test "the day's keys and the rules mention b and m, and still fit" {
-  expect screen_after("").lines()[23]
+  expect sample_screen("").lines()[23]
     == " ←↑↓→ walk b back 1-5 give p pledge f reach m minutes Enter dusk ? rules q quit"
-  by_day = screen_after("?").lines()
+  by_day = sample_screen("?").lines()
   expect by_day[7].starts_with(" THREAD") and by_day[8].starts_with(" Press b to hurry back")
   expect by_day[22].ends_with("room will pledge.") and by_day[23] == " Enter next page  Esc close"
-  rules = screen_after("?\r")
+  rules = sample_screen("?\r")
   expect rules.contains("MINUTES  Press m") and rules.contains("Reading takes no time.\n\n")
 }
 
 test "a hint says what she could do here" {
-  expect screen_after("").contains("off your mirror. Press 1 to give it.")
-  expect screen_after("d").contains("promise the Macaques a ♥ room by night 3 (")
-  expect not screen_after("pd").contains("Press p")
+  expect sample_screen("").contains("off your mirror. Press 1 to give it.")
+  expect sample_screen("d").contains("promise the Macaques a ♥ room by night 3 (")
+  expect not sample_screen("pd").contains("Press p")
 }
 
 test "the council's screen reminds her what the families want" {
-  screen = screen_after("p\r")
+  screen = sample_screen("p\r")
   expect screen.contains("♥ Cistern, Armory") and screen.contains("♥ Langurs by night 3!")
 }
 
-// This calls the app directly, since a Session would recover from a panic.
 test "no keys break a screen, or make a message too long for its place" (number: u32) {
   var app = App.new(Challenge.new(number)), rng = random.new(number)
   keys: List<tui.Key> = [:enter, :enter, :enter, :tab, :escape]
@@ -331,7 +324,7 @@ test "the busiest mornings in the courtyard fit in the message's rows" (number: 
   for day in ["\rn", "a\rnd", "d\rna", "w\rns", "a\rnb", "d\rnb", "w\rnb"] {
     var app = copy start
     for char in "\rp{day.repeat(4)}".chars {
-      app.press(if char == '\r' { :enter } else { :char(char) })
+      press_keys(edit app, "{char}")
       while app.screen is :hearing(_) | :minutes(_, _) { app.press(:enter) }
       expect ink.prose_rows(app.message) <= day_view.message_rows
     }
@@ -339,9 +332,6 @@ test "the busiest mornings in the courtyard fit in the message's rows" (number: 
     expect app.game.day == 5
   }
 }
-
-// The keys start at the title page.
-fn palace_after(number: u32, keys: Str) -> App { after_keys(App.new(Challenge.new(number)), keys) }
 
 test "a Speaker's notice shows all day, with its door marked" {
   var app = palace_after(8, "\r\rn")
@@ -365,7 +355,7 @@ test "in some palaces, no Speaker ever gives notice" {
     expect not play(edit app, "\rn").contains("will bring a motion")
   }
 
-  expect play(edit app, "").contains("Day 21")
+  expect screen_of(app).contains("Day 21")
 }
 
 // The favors, pledge and total in a family's row of the minutes.
@@ -393,7 +383,7 @@ test "the Speaker's motion is heard first, and looking at it is free" {
 
 test "her own council follows on the same night, with no way back to the day" {
   var app = palace_after(8, "\r\rn\r\r")
-  theirs = play(edit app, "")
+  theirs = screen_of(app)
   council = play(edit app, each("\r", "\x1b", " "))
   expect council.contains("Night 2  Parliament is in session") and not council.contains("Esc")
   expect council.contains("Langurs    4") and council.contains("Capuchins  7")
@@ -440,8 +430,8 @@ test "a wanted room that a Speaker wins keeps her promise, which is news once" {
 test "a family that she has wronged votes for what she opposes" {
   var app = palace_after(4, "\rp")
   for _ in 0..4 {
-    expect not play(edit app, "").contains("will bring a motion")
-    _ = play(edit app, "\rn")
+    expect not screen_of(app).contains("will bring a motion")
+    press_keys(edit app, "\rn")
   }
 
   silent = play(edit app, "\r")
@@ -498,7 +488,7 @@ test "the banner says that a motion lapses for just as long as she stands where 
 
   council = play(edit app, "\r")
   expect council.contains("Parliament is in session") and council.contains("motion lapses: it")
-  _ = play(edit app, "\x1b")
+  press_keys(edit app, "\x1b")
   expect play(edit app, "a").lines()[1].contains(due)
   expect play(edit app, "\r").contains("The Macaques move:")
 }

@@ -1,0 +1,75 @@
+// The helpers with which tests play the game and read its screen.
+//
+// All but the last two call the app directly, so a panic fails the test. Use `play_on_terminal` or
+// `after_bytes` only for a test about the terminal itself, such as its size or how its bytes are
+// decoded. They go through a Session, which recovers from a panic as the real program does.
+import extra/term_ui as ui
+import extra/tui { Key }
+import ./app { App }
+import ./challenge { Challenge }
+import ./game { Game }
+import ./samples
+import ./view
+
+// The app starts on the day's screen.
+pub fn app_for(take game: Game) -> App {
+  App { ..App.new(Challenge { number: 0, start: game, record: 10 }), cover: none }
+}
+
+pub fn sample_app() -> App { app_for(Game.new(samples.sample_setup())) }
+
+// The keys start at the title page.
+pub fn palace_after(number: u32, keys: Str) -> App {
+  after_keys(App.new(Challenge.new(number)), keys)
+}
+
+table key_for(char: Char) -> Key {
+  '\r'   => :enter
+  '\t'   => :tab
+  '\x1b' => :escape
+  else   => :char(char)
+}
+
+pub fn press_keys(edit app: App, keys: Str) {
+  for char in keys.chars { app.press(key_for(char)) }
+}
+
+pub fn after_keys(take app: App, keys: Str) -> App {
+  press_keys(edit app, keys)
+  app
+}
+
+pub fn screen_of(app: App) -> Text { view.page_of(app).text() }
+
+// Presses the keys, and returns what's then on the screen.
+pub fn play(edit app: App, keys: Str) -> Text {
+  press_keys(edit app, keys)
+  screen_of(app)
+}
+
+pub fn sample_screen(keys: Str) -> Text { screen_of(after_keys(sample_app(), keys)) }
+
+pub fn rows_on_screen(app: App) -> List<Text> { screen_of(app).lines().map(line => "{line}") }
+
+// Leaves one space between every two words.
+pub fn squeezed(text: Str) -> Text { text.words().list().join(" ") }
+
+pub fn words_on_screen(app: App) -> Text { squeezed(screen_of(app)) }
+
+// Leaves out the last row, which lists the keys.
+pub fn above_keys(screen: Str) -> Text { screen.lines()[..23].join("\n") }
+
+pub fn right_of_map(row: Str) -> Text {
+  squeezed(row.pad_end(80).char_list()[52..].map(char => "{char}").join(""))
+}
+
+pub fn play_on_terminal(edit app: App, bytes: Str, size: (Int, Int) = (80, 24)) -> Text {
+  var session = ui.Session.new(size)
+  session.send_keys(bytes, uses_alt: false)
+  session.render((edit provider) => with ui.View = edit provider { view.show(edit app) }).text()
+}
+
+pub fn after_bytes(take app: App, bytes: Str) -> App {
+  _ = play_on_terminal(edit app, bytes)
+  app
+}
