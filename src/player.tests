@@ -3,6 +3,7 @@
 // All but the last two call the app directly, so a panic fails the test. Use `play_on_terminal` or
 // `after_bytes` only for a test about the terminal itself, such as its size or how its bytes are
 // decoded. They go through a Session, which recovers from a panic as the real program does.
+import random
 import extra/term_ui as ui
 import extra/tui { Key }
 import ./app { App }
@@ -21,6 +22,24 @@ pub fn sample_app() -> App { app_for(Game.new(samples.sample_setup())) }
 // The keys start at the title page.
 pub fn palace_after(number: u32, keys: Str) -> App {
   after_keys(App.new(Challenge.new(number)), keys)
+}
+
+// The app after each key that leaves her on the day's screen.
+pub fn moments_by_day(seed: u32) -> List<App> {
+  var rng = random.new(seed), moments = List<App>()
+  var app = app_for(Game.new(samples.disorderly_setup(edit rng)))
+  keys = "wasdwasdwasd12345bpfno\t\r\r\r\r".char_list()
+  for _ in 0..300 {
+    press_keys(edit app, "{keys[rng.below(keys.size)]}")
+    if app.game.is_won() { break }
+    if app.screen is :day { moments.push(app) }
+  }
+
+  moments
+}
+
+pub fn sample_moments() -> List<App> {
+  List.filled_by(20, seed => moments_by_day(u32(seed))).flat_map(moments => moments)
 }
 
 table key_for(char: Char) -> Key {
@@ -61,6 +80,12 @@ pub fn above_keys(screen: Str) -> Text { screen.lines()[..23].join("\n") }
 
 pub fn right_of_map(row: Str) -> Text {
   squeezed(row.pad_end(80).char_list()[52..].map(char => "{char}").join(""))
+}
+
+// The favors, pledge and total in a family's row of the minutes.
+pub fn counted(minutes: Str, family: Str) -> Text {
+  row = minutes.lines().first_where(line => line.starts_with(" {family}")) else panic("no such row")
+  row.words().list().last_items(3).join(" ")
 }
 
 pub fn play_on_terminal(edit app: App, bytes: Str, size: (Int, Int) = (80, 24)) -> Text {
