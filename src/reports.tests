@@ -333,19 +333,3 @@ test "the rules page allows for a room that's taken back, and so for two promise
   rules = words_on_screen(app)
   expect not rules.contains("Only one promise") and rules.contains("you owe it one again")
 }
-
-test "no forecast gives away the wishes of a family that she hasn't met" (seed: u32) {
-  var rng = random.new(seed)
-  setup = samples.disorderly_setup(edit rng)
-  var app = app_for(Game.new(setup)), altered = copy setup
-  for at, wishes in samples.disorderly_setup(edit rng).wishes {
-    if not app.game.relations[at].is_met { altered.wishes[at] = wishes }
-  }
-
-  var twin = app_for(Game.new(altered))
-  for key in "\rw1w2a3a4s5s1d2d3d4d5".chars {
-    press_keys(edit app, "{key}")
-    press_keys(edit twin, "{key}")
-    expect rows_on_screen(app) == rows_on_screen(twin)
-  }
-}

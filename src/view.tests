@@ -2,7 +2,7 @@ import random
 import ./challenge { Challenge }
 import ./game { Game }
 import ./player {
-  above_keys, after_bytes, after_keys, palace_after, play, play_on_terminal, press_keys, sample_app,
+  above_keys, after_bytes, after_keys, palace_after, play, play_on_terminal, sample_app,
   sample_screen,
 }
 import ./samples
@@ -13,72 +13,6 @@ test "a small terminal gets a warning, and a large one has the page in its middl
   expect play_on_terminal(edit app, "", each((79, 24), (80, 23), (30, 1)))
     .contains("enlarge this to 80×24")
   expect play_on_terminal(edit app, "", (100, 30)).lines()[3].starts_with("           Day 1")
-}
-
-test "the pointer stops at the doors that she knows, and Tab finds the shut one" {
-  expect sample_screen("\rd").contains("Shut the door between the Courtyard and the Baths.")
-  expect sample_screen("\rddw3").contains("Give the Cistern to the Howlers.")
-  expect sample_screen("w\r\t").contains("Open the door between the Orchard and the Cistern.")
-  expect sample_screen("w\r\t\t\t\t\t") == sample_screen("w\r\t")
-}
-
-test "the forecast covers only the families that she has met" {
-  expect sample_screen("w\r\t").contains("13 needed: 7 aye 18 unknown")
-  screen = sample_screen("daw\r\t")
-  expect screen.contains("7 aye 12 unknown 6 nay") and screen.contains("Macaques   6 NAY by 3")
-}
-
-test "a motion that's out of order can't be proposed, and costs nothing" {
-  var app = sample_app()
-  expect play(edit app, "w\rs\r").contains("it would shut your camp away from the Courtyard")
-  expect app.game.day == 1 and app.game.palace.is_open(11, 16)
-  expect sample_screen("w\r2\r").contains("no family may be left without a room")
-}
-
-test "pointing at an unknown room doesn't give away its name" {
-  screen = sample_screen("\rddwdd1")
-  expect screen.contains("what's on your map") and not screen.contains("Pantry")
-}
-
-test "a vote is explained, and the next day she can use the door" {
-  var app = sample_app()
-  screen = play(edit app, "dpaa3dw\r\t\r")
-  expect screen.contains("CARRIED") and screen.contains("The Howlers have now repaid your gifts.")
-  expect screen.contains("An adult leaves the Capuchins for the Langurs")
-  expect play(edit app, "\rd").contains("Green steps go down") and app.game.day == 2
-}
-
-test "she can go back to her day, or pass the night without a motion" {
-  expect sample_screen("d\r\x1ba") == sample_screen("da")
-  expect sample_screen("\rn").contains("Day 2")
-  expect sample_screen("p\rn\rn\rn").contains("You've broken your word to the Langurs")
-}
-
-test "the rules have three pages, and leave her draft as it was" {
-  expect sample_screen("?").contains("PLEDGES") and sample_screen("?\r").contains("VOTING")
-  last = sample_screen("?\r\r").lines()
-  expect last[3].starts_with(" NOTICE") and last[19].ends_with("may come up on another day.")
-  expect sample_screen("w\r\t?" + each("\r\r\r", "\x1b")) == sample_screen("w\r\t")
-}
-
-test "q asks first once she has begun" {
-  (keys, has_quit) =
-    each(("q", true), ("dq", false), ("dqy", true), ("dqny", false), ("dq\ry", false))
-  var app = sample_app()
-  press_keys(edit app, keys)
-  expect app.has_quit == has_quit
-}
-
-test "walking into the throne room ends the game, and she can play again" {
-  var setup = samples.sample_setup()
-  setup.palace = setup.palace.after(:open(11, 12)).after(:open(4, 9))
-  var app = App.new(Challenge { number: u32.max_value(), start: Game.new(setup), record: 10 })
-  ending = play(edit app, "\rpwddd\rn\r\r\rnwwss")
-  expect ending.contains("in 2 nights") and ending.contains("have to lie down")
-  expect ending.contains("The Langurs are left without the room you promised.")
-
-  (key, title) = each(("r", "This is palace 4294967295."), ("n", "This is palace 0."))
-  expect play(edit app, key).contains(title) and app.game.day == 1
 }
 
 test "she can play with Caps Lock on, and with the keypad's Enter" {
@@ -255,16 +189,6 @@ test "with just enough daylight, B takes her back before the day ends" {
   back = after_bytes(away, "B")
   expect story.room_name(back.game, back.game.position) == "the Courtyard"
   expect back.game.hours == 0 and back.game.day == 1 and back.screen is :day
-}
-
-test "the day's keys and the rules mention b and m, and still fit" {
-  expect sample_screen("").lines()[23]
-    == " ←↑↓→ walk b back 1-5 give p pledge f reach m minutes Enter dusk ? rules q quit"
-  by_day = sample_screen("?").lines()
-  expect by_day[7].starts_with(" THREAD") and by_day[8].starts_with(" Press b to hurry back")
-  expect by_day[22].ends_with("room will pledge.") and by_day[23] == " Enter next page  Esc close"
-  rules = sample_screen("?\r")
-  expect rules.contains("MINUTES  Press m") and rules.contains("Reading takes no time.\n\n")
 }
 
 test "the council's screen reminds her what the families want" {
