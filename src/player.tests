@@ -24,6 +24,17 @@ pub fn palace_after(number: u32, keys: Str) -> App {
   after_keys(App.new(Challenge.new(number)), keys)
 }
 
+pub fn app_on_each_screen() -> List<App> {
+  three_votes = "w" + "\r\t\r\r".repeat(3)
+  var apps = ["", "?", "?\r", "?\r\r", "dq", "w\r", "w\r\t\r", "m", "{three_votes}ma"].map(
+    keys => after_keys(sample_app(), keys)
+  )
+  for keys in ["\r\rn\r", "\r\rn\r\r"] { apps.push(palace_after(8, keys)) }
+  apps.push(App { ..sample_app(), cover: :title })
+  apps.push(App { ..sample_app(), screen: :ending })
+  apps
+}
+
 // The app after each key that leaves her on the day's screen.
 pub fn moments_by_day(seed: u32) -> List<App> {
   var rng = random.new(seed), moments = List<App>()

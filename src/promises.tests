@@ -1,22 +1,176 @@
-// Makes promises, delivers rooms and takes them back at random, and compares what she's told with
-// a diary of what happened.
+// What she's told of her promises: their terms, the forecast's warnings, the news and the ending.
 import random { Rng }
 import ./app { App }
-import ./family { Amounts, Family }
+import ./challenge { Challenge }
+import ./family { Amounts, Family, Gift }
 import ./game { Game }
 import ./grid { Room }
 import ./model
-import ./player { above_keys, app_for, press_keys, screen_of, words_on_screen }
+import ./player {
+  app_for, palace_after, play, press_keys, right_of_map, rows_on_screen, squeezed, words_on_screen,
+}
+import ./reports { check_proposal }
 import ./ruins
 import ./samples
 import ./seats { Seats }
 import ./story
 
-data Diary {
-  deadlines: Map<Family, Int> = Map(),
-  ever_delivered: Set<Family> = Set(),
-  minutes: List<Text> = [],  // each page as she saw it on its night
+// She has promised the Howlers a room by night 3, and won them the Gallery on night 1.
+pub fn app_with_promise_kept() -> App { palace_after(9, "\rwp3\rdd3\r\r") }
+
+test "before its deadline, the forecast warns that a promise would be waiting again" {
+  var app = app_with_promise_kept()
+  screen = play(edit app, "sp\rddw4")
+  expect screen.contains("Night 2") and screen.contains("Give the Gallery to the Tamarins.")
+  expect screen.contains("11 aye 9 unknown 5 abstain")
+  expect screen.contains("If this carries, you'll owe the Howlers a ♥ room again, by night 3.")
+  expect screen.contains("♥ Macaques by night 4!") and screen.contains("Enter propose")
+
+  refused = play(edit app, "3")
+  expect refused.contains("Out of order") and not refused.contains("If this carries")
 }
+
+test "from its deadline on, the forecast warns that a promise would be broken" {
+  var app = app_with_promise_kept()
+  night = each(3, 4, 9)
+  screen = play(edit app, "sp{"\rn".repeat(night - 2)}\rddw4")
+  expect screen.contains("Night {night}") and screen.contains("Give the Gallery to the Tamarins.")
+  expect screen.contains("If this carries, you'll break your word to the Howlers: 5 against you.")
+}
+
+test "there's no warning about a room that its holder doesn't want" {
+  var app = app_with_promise_kept()
+  screen = play(edit app, "sp\raa4")
+  expect screen.contains("Give the Cloister to the Tamarins.") and screen.contains("13 needed")
+  expect not screen.contains("If this carries")
+}
+
+test "there's no warning about a family that hasn't pledged" {
+  var app = App.new(Challenge.new(9))
+  screen = play(edit app, "\rw3\rdd3\r\r\rdd4")
+  expect app.game.holds_wanted_room(:howlers)
+  expect screen.contains("Give the Gallery to the Tamarins.") and screen.contains("13 needed")
+  expect not screen.contains("If this carries")
+}
+
+test "there's no warning if the family would keep another wanted room, or can't lose this one" {
+  (second_room, forecast, is_warned) = each<(Int?, Str, Bool)>(
+    (0, "13 needed", true),
+    (12, "13 needed", false),
+    (none, "Out of order", false),
+  )
+  var setup = samples.sample_setup()
+  setup.wishes[0].wanted_rooms = [11, 12]
+  if second_room is some(room) { setup.palace.rooms[room].holder = :langurs }
+  var app = App.new(Challenge { number: 7, start: Game.new(setup), record: 10 })
+  screen = play(edit app, "\rpw\r2")
+  expect screen.contains("Give the Orchard to the Macaques.") and screen.contains(forecast)
+  expect screen.contains("If this carries") == is_warned
+}
+
+test "a family that already has its room warns her that its pledge can turn against her" {
+  var setup = samples.sample_setup()
+  setup.wishes[Int(Family.langurs)].wanted_rooms = [11]
+  var app = app_for(Game.new(setup))
+  press_keys(edit app, "p")
+  expect words_on_screen(app).contains("after night 3, they'll count 5 against you.")
+}
+
+// The Macaques, the Howlers and the Tamarins each hold a room that they want, and all pledge on one
+// day. Every family owes her plenty, and she has long since broken her word to the Langurs.
+fn game_with_three_pledges() -> Game {
+  var setup = samples.sample_setup()
+  for room, family in [Family.macaques, :howlers] {
+    setup.palace.rooms[room].holder = family
+    setup.wishes[Int(family)].wanted_rooms = [room]
+  }
+
+  setup.wishes[Int(Family.tamarins)].wanted_rooms = [12]
+  var game = samples.game_without_notices(setup)
+  _ = game.collect_pledge()
+  for _ in 0..28 {
+    game.sleep()
+    for gift in Gift.all {
+      _ = game.give(gift) catch _ {}
+    }
+  }
+
+  expect game.collect_pledge() == :tamarins
+  game.walk(:east)
+  expect game.collect_pledge() == :macaques
+  for _ in 0..2 { game.walk(:west) }
+  expect game.collect_pledge() == :howlers
+  game
+}
+
+test "with two promises waiting, she's reminded of the one that's due first" {
+  var app = app_for(game_with_three_pledges())
+  press_keys(edit app, "d\rnp")
+  app.screen = :council(:room(1, :macaques))
+  expect check_proposal(edit app)
+    .join(" ")
+    .contains("Howlers are waiting for a room again, by night 31.")
+  expect app.game.pledge_of(:capuchins) == :promised(32)
+  press_keys(edit app, each("\r", "\r\r"))
+  expect right_of_map(rows_on_screen(app)[16]) == "♥ Howlers by night 31!"
+}
+
+test "the minutes have room for a night that keeps one promise and breaks three" {
+  var app = app_for(game_with_three_pledges())
+  for room in 0..2 { _ = app.game.propose(:grant(room, :capuchins)) }
+  app.screen = :council(:room(12, :langurs))
+  shown = squeezed(check_proposal(edit app).join(" "))
+  expect shown.contains("repaid your gifts") and shown.contains("An adult leaves")
+  expect shown.contains("You've kept your word to the Langurs")
+  expect shown.contains("You've broken your word to the Macaques, Howlers and Tamarins,")
+}
+
+// No more than three can break on a night that she passes: one new promise, and one for each room
+// that she has taken back on the two nights since.
+test "the dawn has room for three broken promises, a gift and a stranger's greeting" {
+  var setup = samples.sample_setup()
+  for room, family in [Family.macaques, :howlers] {
+    setup.palace.rooms[room].holder = family
+    setup.wishes[Int(family)].wanted_rooms = [room]
+  }
+
+  (setup.palace.rooms[12].place, setup.palace.rooms[13].place) = (:lily_pool, :fig_court)
+  setup.wishes[Int(Family.capuchins)].wanted_rooms = [12, 13]
+  setup.wishes[Int(Family.langurs)].tastes = Amounts {}
+  setup.seats = Seats.new([21, 1, 1, 1, 1])
+  var app = app_for(Game.new(setup))
+  press_keys(edit app, "\rnpapdwps")
+  for room in 0..2 { _ = app.game.propose(:grant(room, :tamarins)) }
+  press_keys(edit app, "\rn")
+  expect app.message.starts_with("You've broken your word to the Langurs, Macaques and Howlers,")
+  expect app.message.contains("You pick up a") and app.message.ends_with("would love a ribbon.")
+  expect words_on_screen(app).contains("{app.message} ←↑↓→ walk")
+}
+
+test "the ending doesn't deny that she delivered a room, if she then took it back" {
+  var app = app_for(game_with_three_pledges())
+  for holder in [Family.langurs, :tamarins] {
+    expect app.game.propose(:grant(12, holder)).vote.is_carried()
+  }
+
+  app.screen = :ending
+  shown = words_on_screen(app)
+  expect shown.contains("The Langurs") and not shown.contains("never got")
+}
+
+test "the rules page allows for a room that's taken back, and so for two promises waiting" {
+  var app = app_for(game_with_three_pledges())
+  press_keys(edit app, "d\rnp")
+  _ = app.game.propose(:grant(1, :macaques))
+  expect Family.all.count(family => app.game.pledge_of(family) is :promised(_)) == 2
+  press_keys(edit app, "?")
+  rules = words_on_screen(app)
+  expect not rules.contains("Only one promise") and rules.contains("you owe it one again")
+}
+
+// The remaining tests make promises, deliver rooms and take them back at random, and compare what
+// she's told with this record of what happened.
+data Diary { deadlines: Map<Family, Int> = Map(), ever_delivered: Set<Family> = Set() }
 
 type Standing = unasked | waiting(Int) | kept | broken
 
@@ -130,25 +284,13 @@ fn check_ending(take app: App, diary: Diary) {
   }
 }
 
-// Reads back to the first vote and on to the latest, with keys between that would otherwise play.
-fn check_old_minutes(before: App, diary: Diary) {
-  var app = copy before
-  press_keys(edit app, "m")
-  expect words_on_screen(app).contains("No vote has been held") == diary.minutes.is_empty()
-  for page in reverse diary.minutes {
-    expect above_keys(screen_of(app)) == page
-    press_keys(edit app, "ws12345pfn a")
-  }
-
-  press_keys(edit app, "d".repeat(diary.minutes.size))
-  if diary.minutes.last() is some(latest) { expect above_keys(screen_of(app)) == latest }
-  app.press(:enter)
-  expect app == before
+pub data Playthrough {
+  shown: List<Text>,  // the screen after each pledge, and before and after each night
+  nights: List<App>,  // the app just after each vote or passed night
 }
 
-// Returns what was on the screen after each pledge, and before and after each night.
-fn check_promises(seed: u32) -> List<Text> {
-  var rng = random.new(seed), diary = Diary {}
+pub fn check_promises(seed: u32) -> Playthrough {
+  var rng = random.new(seed), diary = Diary {}, nights = List<App>()
   var app = app_for(pliant_game(edit rng))
   var shown: List<Text> = [check_pledge(edit app, edit diary)]
   for _ in 0..12 {
@@ -164,12 +306,11 @@ fn check_promises(seed: u32) -> List<Text> {
     check_news(report, diary, dusk, app.game)
     check_ending(app, diary)
     shown.push(report)
-    if app.screen is :minutes(_, _) { diary.minutes.push(above_keys(screen_of(app))) }
+    nights.push(app)
     app.screen = :day
-    check_old_minutes(app, diary)
   }
 
-  shown
+  Playthrough { shown, nights }
 }
 
 test "what she's told about her promises is true, and she's warned of each" (seed: u32) {
@@ -178,7 +319,7 @@ test "what she's told about her promises is true, and she's warned of each" (see
 
 test "those games have every kind of news" {
   var shown = List<Text>()
-  for seed in 0..20 { shown.append(check_promises(u32(seed))) }
+  for seed in 0..20 { shown.append(check_promises(u32(seed)).shown) }
   news: List<Text> = [
     "you promise to win them",
     "already have a room",
@@ -191,26 +332,4 @@ test "those games have every kind of news" {
     "you'll break your word",
   ]
   expect news.filter(words => not shown.any(screen => screen.contains(words))) == []
-}
-
-// No more than three can break on a night that she passes: one new promise, and one for each room
-// that she has taken back on the two nights since.
-test "the dawn has room for three broken promises, a gift and a stranger's greeting" {
-  var setup = samples.sample_setup()
-  for room, family in [Family.macaques, :howlers] {
-    setup.palace.rooms[room].holder = family
-    setup.wishes[Int(family)].wanted_rooms = [room]
-  }
-
-  (setup.palace.rooms[12].place, setup.palace.rooms[13].place) = (:lily_pool, :fig_court)
-  setup.wishes[Int(Family.capuchins)].wanted_rooms = [12, 13]
-  setup.wishes[Int(Family.langurs)].tastes = Amounts {}
-  setup.seats = Seats.new([21, 1, 1, 1, 1])
-  var app = app_for(Game.new(setup))
-  press_keys(edit app, "\rnpapdwps")
-  for room in 0..2 { _ = app.game.propose(:grant(room, :tamarins)) }
-  press_keys(edit app, "\rn")
-  expect app.message.starts_with("You've broken your word to the Langurs, Macaques and Howlers,")
-  expect app.message.contains("You pick up a") and app.message.ends_with("would love a ribbon.")
-  expect words_on_screen(app).contains("{app.message} ←↑↓→ walk")
 }

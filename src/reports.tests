@@ -7,7 +7,7 @@ import ./game { Game }
 import ./grid { Room }
 import ./model { Reckoning, Refusal, Sitting }
 import ./palace { Motion }
-import ./player { app_for, press_keys, right_of_map, rows_on_screen, squeezed, words_on_screen }
+import ./player { app_for, press_keys, right_of_map, rows_on_screen, squeezed }
 import ./samples
 import ./seats { Seats }
 import ./story
@@ -136,7 +136,7 @@ table refusal_words(refusal: Refusal) -> Str {
 }
 
 // Proposes the motion that she's pointing at, and returns what was on the screen before and after.
-fn check_proposal(edit app: App) -> List<Text> {
+pub fn check_proposal(edit app: App) -> List<Text> {
   dusk = copy app.game
   :council(drafted) = app.screen else panic("she's at the council")
   motion = drafted.motion(dusk) else return []
@@ -254,82 +254,4 @@ test "the throne room's door shows its two thirds" {
   press_keys(edit app, "1wddd\rnw\rw")
   shown = check_proposal(edit app).join(" ")
   expect shown.count("17 needed: {ayes} aye") == 2 and shown.contains(verdict)
-}
-
-// The Macaques, the Howlers and the Tamarins each hold a room that they want, and all pledge on one
-// day. Every family owes her plenty, and she has long since broken her word to the Langurs.
-fn game_with_three_pledges() -> Game {
-  var setup = samples.sample_setup()
-  for room, family in [Family.macaques, :howlers] {
-    setup.palace.rooms[room].holder = family
-    setup.wishes[Int(family)].wanted_rooms = [room]
-  }
-
-  setup.wishes[Int(Family.tamarins)].wanted_rooms = [12]
-  var game = samples.game_without_notices(setup)
-  _ = game.collect_pledge()
-  for _ in 0..28 {
-    game.sleep()
-    for gift in Gift.all {
-      _ = game.give(gift) catch _ {}
-    }
-  }
-
-  expect game.collect_pledge() == :tamarins
-  game.walk(:east)
-  expect game.collect_pledge() == :macaques
-  for _ in 0..2 { game.walk(:west) }
-  expect game.collect_pledge() == :howlers
-  game
-}
-
-test "the minutes have room for a night that keeps one promise and breaks three" {
-  var app = app_for(game_with_three_pledges())
-  for room in 0..2 { _ = app.game.propose(:grant(room, :capuchins)) }
-  app.screen = :council(:room(12, :langurs))
-  shown = squeezed(check_proposal(edit app).join(" "))
-  expect shown.contains("repaid your gifts") and shown.contains("An adult leaves")
-  expect shown.contains("You've kept your word to the Langurs")
-  expect shown.contains("You've broken your word to the Macaques, Howlers and Tamarins,")
-}
-
-test "with two promises waiting, she's reminded of the one that's due first" {
-  var app = app_for(game_with_three_pledges())
-  press_keys(edit app, "d\rnp")
-  app.screen = :council(:room(1, :macaques))
-  expect check_proposal(edit app)
-    .join(" ")
-    .contains("Howlers are waiting for a room again, by night 31.")
-  expect app.game.pledge_of(:capuchins) == :promised(32)
-  press_keys(edit app, each("\r", "\r\r"))
-  expect right_of_map(rows_on_screen(app)[16]) == "♥ Howlers by night 31!"
-}
-
-test "a family that already has its room warns her that its pledge can turn against her" {
-  var setup = samples.sample_setup()
-  setup.wishes[Int(Family.langurs)].wanted_rooms = [11]
-  var app = app_for(Game.new(setup))
-  press_keys(edit app, "p")
-  expect words_on_screen(app).contains("after night 3, they'll count 5 against you.")
-}
-
-test "the ending doesn't deny that she delivered a room, if she then took it back" {
-  var app = app_for(game_with_three_pledges())
-  for holder in [Family.langurs, :tamarins] {
-    expect app.game.propose(:grant(12, holder)).vote.is_carried()
-  }
-
-  app.screen = :ending
-  shown = words_on_screen(app)
-  expect shown.contains("The Langurs") and not shown.contains("never got")
-}
-
-test "the rules page allows for a room that's taken back, and so for two promises waiting" {
-  var app = app_for(game_with_three_pledges())
-  press_keys(edit app, "d\rnp")
-  _ = app.game.propose(:grant(1, :macaques))
-  expect Family.all.count(family => app.game.pledge_of(family) is :promised(_)) == 2
-  press_keys(edit app, "?")
-  rules = words_on_screen(app)
-  expect not rules.contains("Only one promise") and rules.contains("you owe it one again")
 }
