@@ -57,3 +57,8 @@ test "she can go back to her day, or pass the night without a motion" {
   expect sample_screen("\rn").contains("Day 2")
   expect sample_screen("p\rn\rn\rn").contains("You've broken your word to the Langurs")
 }
+
+test "the council's screen reminds her what the families want" {
+  screen = sample_screen("p\r")
+  expect screen.contains("♥ Cistern, Armory") and screen.contains("♥ Langurs by night 3!")
+}

@@ -4,6 +4,25 @@ import ./samples { sample_setup }
 
 fn sample_game() -> Game { Game.new(sample_setup()) }
 
+// Makes every family owe her so much that the motion can't fail, and proposes it.
+pub fn carry(edit game: Game, motion: Motion) {
+  for edit relation in game.relations { relation.favors = 999 }
+  minutes = game.propose(motion)
+  expect minutes.vote.is_carried()
+}
+
+// The game under a notice of each motion that's in order. Only this module can set an agenda.
+pub fn with_each_notice(game: Game) -> List<Game> {
+  doors = grid.adjoining_pairs()
+  motions = doors.map(((a, b)) => Motion.open(a, b))
+    + doors.map(((a, b)) => Motion.shut(a, b))
+    + grid.all_rooms().map(room => Motion.grant(room, game.speaker()))
+  motions.filter_map(motion => {
+    _ = game.admit(motion) catch _ { return none }
+    some(Game { ..game, agenda: :notice(motion) })
+  })
+}
+
 test "she starts in the courtyard with the Speaker, who names the rooms that it wants" {
   game = sample_game()
   expect Family.all.filter(family => game.relation(family).is_met) == [:langurs]

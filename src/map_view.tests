@@ -1,5 +1,10 @@
 import random
+import ./app { App }
+import ./expeditions { expedition, game_after, model_dots }
+import ./game { carry, with_each_notice }
 import ./model
+import ./palace { Motion }
+import ./player { after_keys, app_for, dots_on_map, palace_after, rows_on_screen }
 import ./samples
 
 fn drawn(highlighted: Family?) -> Text {
@@ -78,4 +83,69 @@ test "a room's name has its holder's color, and fades just where the family does
 
   check_names(game, none)
   for family in Family.all { check_names(game, family) }
+}
+
+test "a door that's shut on the thread shows both" {
+  var game = game_after([:north, :east])
+  for motion in [Motion.shut(11, 16), :shut(11, 12)] { carry(edit game, motion) }
+  var app = app_for(game)
+  screen = rows_on_screen(app).map(line => line.char_list())
+  expect screen[13][14..17] == "▒·▒".char_list()
+  expect screen[10..13].map(line => line[20]) == "▒·▒".char_list()
+}
+
+// From top to bottom, the wall between two rooms that are side by side.
+fn side_wall(app: App, west: Str, east: Str) -> Text {
+  titles = app.game.palace.rooms.map(chamber => "{chamber.place.title}")
+  room = titles.find_where(title => title == east) else panic("there's no such room")
+  expect titles[room - 1] == west
+  (x, y) = (10 * (room % 5), 4 * (room / 5) + 2)
+  rows_on_screen(app)[y..y + 3].map(line => "{line.char_list()[x]}").join("")
+}
+
+test "between a Speaker's arrows, the thread's dot gives way to a shut door" {
+  var app = palace_after(1031, "\raw2bwds\r\t\t\t\r\r")
+  expect side_wall(app, "Lily Pool", "Treasury") == "▼▒▲"
+  expect dots_on_map(app) == [(15, 13)]
+}
+
+test "beside a room that a Speaker's arrows mark, a shut door keeps the thread's dot" {
+  var app = palace_after(20, "\rwa\rd\r\r")
+  expect side_wall(app, "Baths", "Pantry") == "►·▒"
+}
+
+// Reads each wall between two rooms, from corner to corner.
+fn check_doors(app: App) {
+  game = app.game
+  screen = rows_on_screen(app).map(line => line.char_list())
+  thread_dots = model_dots(game.thread)
+  for (a, b) in grid.adjoining_pairs() {
+    (x, y) = model_dots([a, b])[0]
+    is_side_wall = b == a + 1
+    wall = if is_side_wall {
+      screen[y - 2..y + 3].map(line => line[x])
+    } else {
+      copy screen[y][x - 5..x + 6]
+    }
+
+    is_mapped = game.map[a] is :visited or game.map[b] is :visited
+    is_shut = game.palace.between(a, b) is :shut_door
+    expect wall.has('▒') == (is_mapped and is_shut)
+
+    is_marked = game.agenda is :notice(motion) and motion.subject() == :door(a, b)
+    gives_way = is_side_wall and is_shut and is_marked
+    expect wall.has('·') == (thread_dots.has((x, y)) and not gives_way)
+  }
+}
+
+test "by day, every door and the thread are drawn truly, under any notice or none" (seed: u32) {
+  for outing in expedition(seed) {
+    app = after_keys(outing.dawn, outing.keys)
+    if app.game.is_won() { break }
+    check_doors(app)
+    for game in with_each_notice(app.game) {
+      check_doors(App { ..app, game })
+      check_doors(App { ..app, game, highlighted: game.speaker() })
+    }
+  }
 }

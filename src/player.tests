@@ -93,6 +93,18 @@ pub fn right_of_map(row: Str) -> Text {
   squeezed(row.pad_end(80).char_list()[52..].map(char => "{char}").join(""))
 }
 
+// The column and row of each dot on the map, in reading order.
+pub fn dots_on_map(app: App) -> List<(Int, Int)> {
+  var dots = List<(Int, Int)>()
+  for row, line in rows_on_screen(app)[..18] {
+    for column, char in line.char_list() {
+      if char == '·' { dots.push((column, row)) }
+    }
+  }
+
+  dots
+}
+
 // The favors, pledge and total in a family's row of the minutes.
 pub fn counted(minutes: Str, family: Str) -> Text {
   row = minutes.lines().first_where(line => line.starts_with(" {family}")) else panic("no such row")

@@ -1,23 +1,12 @@
-import random
 import ./app { App }
 import ./day_view
+import ./expeditions { expedition, game_after, model_dots, model_thread }
 import ./ink
-import ./player { app_for, palace_after, press_keys, rows_on_screen, words_on_screen }
-import ./samples
+import ./player {
+  after_bytes, after_keys, app_for, dots_on_map, palace_after, press_keys, rows_on_screen,
+  words_on_screen,
+}
 import ./story
-
-// The courtyard and rooms 11, 12 and 17 form a ring of open doors.
-fn game_with_a_ring() -> Game {
-  var setup = samples.sample_setup()
-  setup.palace = setup.palace.after(:open(11, 12)).after(:open(12, 17))
-  samples.game_without_notices(setup)
-}
-
-fn game_after(steps: [Direction]) -> Game {
-  var game = game_with_a_ring()
-  for direction in steps { game.walk(direction) }
-  game
-}
 
 test "each step pays out the thread, and a step onto it winds it in" {
   expect game_after([]).thread == [16]
@@ -34,59 +23,11 @@ test "the thread lies where it is after a refused step, and overnight" {
   expect game.thread == [16, 11, 12]
 }
 
-// Makes every family owe her so much that the motion can't fail, and proposes it.
-fn carry(edit game: Game, motion: Motion) {
-  for edit relation in game.relations { relation.favors = 999 }
-  minutes = game.propose(motion)
-  expect minutes.vote.is_carried()
-}
-
-// The column and row of each dot on the map, in reading order.
-fn dots_on_map(app: App) -> List<(Int, Int)> {
-  var dots = List<(Int, Int)>()
-  for row, line in rows_on_screen(app)[..18] {
-    for column, char in line.char_list() {
-      if char == '·' { dots.push((column, row)) }
-    }
-  }
-
-  dots
-}
-
 test "the map shows the thread in the middle of its doorways, but only by day" {
   var app = palace_after(4, "\rwwa" + each("", "f"))
   expect dots_on_map(app) == [(10, 7), (15, 9), (15, 13)]
   app.press(:enter)
   expect dots_on_map(app) == []
-}
-
-test "a door that's shut on the thread shows both" {
-  var game = game_after([:north, :east])
-  for motion in [Motion.shut(11, 16), :shut(11, 12)] { carry(edit game, motion) }
-  var app = app_for(game)
-  screen = rows_on_screen(app).map(line => line.char_list())
-  expect screen[13][14..17] == "▒·▒".char_list()
-  expect screen[10..13].map(line => line[20]) == "▒·▒".char_list()
-}
-
-// From top to bottom, the wall between two rooms that are side by side.
-fn side_wall(app: App, west: Str, east: Str) -> Text {
-  titles = app.game.palace.rooms.map(chamber => "{chamber.place.title}")
-  room = titles.find_where(title => title == east) else panic("there's no such room")
-  expect titles[room - 1] == west
-  (x, y) = (10 * (room % 5), 4 * (room / 5) + 2)
-  rows_on_screen(app)[y..y + 3].map(line => "{line.char_list()[x]}").join("")
-}
-
-test "between a Speaker's arrows, the thread's dot gives way to a shut door" {
-  var app = palace_after(1031, "\raw2bwds\r\t\t\t\r\r")
-  expect side_wall(app, "Lily Pool", "Treasury") == "▼▒▲"
-  expect dots_on_map(app) == [(15, 13)]
-}
-
-test "beside a room that a Speaker's arrows mark, a shut door keeps the thread's dot" {
-  var app = palace_after(20, "\rwa\rd\r\r")
-  expect side_wall(app, "Baths", "Pantry") == "►·▒"
 }
 
 test "a new or restarted game begins with the thread wound in" {
@@ -219,63 +160,21 @@ test "she doesn't meet a stranger who has been given a room on the thread" {
   expect game.hours == 7 and not game.relation(:capuchins).is_met
 }
 
-// A plain model of the thread, given every room that she has stopped in. From each room, it goes on
-// the way that she last left it.
-fn model_thread(trail: [Room]) -> List<Room> {
-  var rooms = List<Room>(), at = 0
-  while at < trail.size {
-    rooms.push(trail[at])
-    at = (trail.find_last_where(room => room == trail[at]) else panic("she was there")) + 1
-  }
-
-  rooms
+test "with just enough daylight, B takes her back before the day ends" {
+  away = palace_after(5, "\rawdd")
+  expect story.room_name(away.game, away.game.position) == "the Library" and away.game.hours == 4
+  back = after_bytes(away, "B")
+  expect story.room_name(back.game, back.game.position) == "the Courtyard"
+  expect back.game.hours == 0 and back.game.day == 1 and back.screen is :day
 }
 
-// A dot lies halfway between the middles of two rooms.
-fn model_dots(rooms: [Room]) -> List<(Int, Int)> {
-  middles = rooms.map(room => (10 * (room % 5) + 5, 4 * (room / 5) + 3))
-  List.filled_by(
-    rooms.size - 1,
-    at => ((middles[at].0 + middles[at + 1].0) / 2, (middles[at].1 + middles[at + 1].1) / 2),
-  )
-}
-
-// Reads each wall between two rooms, from corner to corner.
-fn check_doors(take app: App) {
-  game = app.game
-  screen = rows_on_screen(app).map(line => line.char_list())
-  thread_dots = model_dots(game.thread)
-  for (a, b) in grid.adjoining_pairs() {
-    (x, y) = model_dots([a, b])[0]
-    is_side_wall = b == a + 1
-    wall = if is_side_wall {
-      screen[y - 2..y + 3].map(line => line[x])
-    } else {
-      copy screen[y][x - 5..x + 6]
-    }
-
-    is_mapped = game.map[a] is :visited or game.map[b] is :visited
-    is_shut = game.palace.between(a, b) is :shut_door
-    expect wall.has('▒') == (is_mapped and is_shut)
-
-    is_marked = game.agenda is :notice(motion) and motion.subject() == :door(a, b)
-    gives_way = is_side_wall and is_shut and is_marked
-    expect wall.has('·') == (thread_dots.has((x, y)) and not gives_way)
-  }
-}
-
-// Tries no notice, and then one on each door and room for which a motion is in order.
-fn check_doors_under_notices(take app: App) {
-  check_doors(app)
-  doors = grid.adjoining_pairs()
-  motions = doors.map(((a, b)) => Motion.open(a, b))
-    + doors.map(((a, b)) => Motion.shut(a, b))
-    + grid.all_rooms().map(room => Motion.grant(room, app.game.speaker()))
-  for motion in motions {
-    _ = app.game.admit(motion) catch _ { continue }
-    app.game.agenda = :notice(motion)
-    check_doors(app)
-    check_doors(App { ..app, highlighted: app.game.speaker() })
+test "b does nothing on other screens, even when she's out with time to spare" {
+  var apps = ["?", "q", "m", "\r", "\r\r", "\r\r\r"].map(keys => palace_after(8, "\r\rnd{keys}"))
+  apps.push(App { ..palace_after(8, "\rd"), screen: :ending })
+  apps.push(App { ..palace_after(8, "\rd"), cover: :title })
+  expect apps[3].screen is :hearing(_)
+  for app in apps {
+    expect app.game.thread.size == 2 and after_keys(app, "b") == app
   }
 }
 
@@ -313,38 +212,29 @@ fn check_hurry(edit app: App, rooms: [Room]) -> Outcome {
   outcome
 }
 
-// Between her walks, every motion that's in order carries, so doors get shut on the thread.
 fn check_expedition(seed: u32) -> List<Outcome> {
-  var rng = random.new(seed), trail: List<Room> = [courtyard], outcomes = List<Outcome>()
-  setup = Setup { ..samples.sample_setup(), palace: samples.random_doors(seed) }
-  var app = app_for(samples.game_without_notices(setup))
-  for _ in 0..12 {
-    for _ in 0..12 {
-      if app.game.is_won() { return outcomes }
-      if rng.chance(0.1) {
+  var trail: List<Room> = [courtyard], outcomes = List<Outcome>()
+  for outing in expedition(seed) {
+    var app = copy outing.dawn
+    for key in outing.keys.chars {
+      if key == 'b' {
         outcomes.push(check_hurry(edit app, model_thread(trail)))
       } else {
-        press_keys(edit app, ["w", "a", "s", "d"][rng.below(4)])
+        press_keys(edit app, "{key}")
       }
 
       trail.push(app.game.position)
       expect app.game.thread == model_thread(trail)
     }
 
-    if app.game.is_won() { return outcomes }
+    if app.game.is_won() { break }
     expect dots_on_map(app).sorted() == model_dots(model_thread(trail)).sorted()
-    check_doors_under_notices(app)
-    for _ in 0..10 {
-      carry(edit app.game, samples.any_motion(edit rng)) catch _ {}
-    }
   }
 
   outcomes
 }
 
-test "the thread, its dots, the doors and b agree with the model" (seed: u32) {
-  _ = check_expedition(seed)
-}
+test "the thread, its dots and b agree with the model" (seed: u32) { _ = check_expedition(seed) }
 
 test "those expeditions reach every outcome" {
   var seen = Set<Outcome>()

@@ -1,9 +1,7 @@
+// The terminal: its size, how its bytes become keys, and that no key breaks a screen.
 import random
 import ./challenge { Challenge }
-import ./player {
-  after_bytes, after_keys, app_on_each_screen, palace_after, play, play_on_terminal, sample_app,
-  sample_screen,
-}
+import ./player { after_bytes, app_on_each_screen, play, play_on_terminal, sample_app }
 import ./story
 
 test "a small terminal gets a warning, and a large one has the page in its middle" {
@@ -50,29 +48,6 @@ test "other control keys, and capitals outside A to Z, do nothing" {
   for app in app_on_each_screen() {
     for key in ["\x01", "\x0b", "\x0e", "\x10", "\x11", "Ä"] { expect after_bytes(app, key) == app }
   }
-}
-
-test "b does nothing on other screens, even when she's out with time to spare" {
-  var apps = ["?", "q", "m", "\r", "\r\r", "\r\r\r"].map(keys => palace_after(8, "\r\rnd{keys}"))
-  apps.push(App { ..palace_after(8, "\rd"), screen: :ending })
-  apps.push(App { ..palace_after(8, "\rd"), cover: :title })
-  expect apps[3].screen is :hearing(_)
-  for app in apps {
-    expect app.game.thread.size == 2 and after_keys(app, "b") == app
-  }
-}
-
-test "with just enough daylight, B takes her back before the day ends" {
-  away = palace_after(5, "\rawdd")
-  expect story.room_name(away.game, away.game.position) == "the Library" and away.game.hours == 4
-  back = after_bytes(away, "B")
-  expect story.room_name(back.game, back.game.position) == "the Courtyard"
-  expect back.game.hours == 0 and back.game.day == 1 and back.screen is :day
-}
-
-test "the council's screen reminds her what the families want" {
-  screen = sample_screen("p\r")
-  expect screen.contains("♥ Cistern, Armory") and screen.contains("♥ Langurs by night 3!")
 }
 
 test "no keys break a screen, or make a message too long for its place" (number: u32) {
