@@ -1,6 +1,10 @@
 // The keys and messages of the day's screen. Hints, the thread and notices have their own files.
 import ./challenge { Challenge }
-import ./player { play_on_terminal, press_keys, sample_app, sample_screen }
+import ./grid { throne_room }
+import ./player {
+  app_near_the_throne, palace_after, play, play_on_terminal, press_keys, sample_app, sample_screen,
+  whereabouts, words_on_screen,
+}
 
 test "arrows and letters walk, and a meeting fills in the notebook" {
   expect not sample_screen("").contains("♥ Pantry")
@@ -22,6 +26,29 @@ test "a digit gives a gift, and p collects a pledge" {
   expect sample_screen("06") == sample_screen("")
   screen = sample_screen("1p")
   expect screen.contains("Langurs   7 votes owe 7+5") and screen.contains("♥ Langurs by night 3!")
+}
+
+test "in an empty room, a gift and a pledge are both refused, and cost nothing" {
+  var app = palace_after(5, "\rw")
+  room = app.game.palace.rooms[app.game.position]
+  expect room.place is :aviary and room.holder is none
+  screen = play(edit app, each("1", "p"))
+  expect screen.contains("There's nobody here but lizards, and they have no vote.")
+  expect screen.contains("1 mirror ×1") and screen.contains("9 hours until dusk")
+}
+
+test "a family accepts an ordinary gift" {
+  expect words_on_screen(palace_after(9, "\rw3")).contains(
+    "\"NOBODY WILL HEAR OF THIS.\" The Howlers accept the comb, and now owe you 3 favors."
+  )
+}
+
+test "a family adores its favorite gift" {
+  var app = app_near_the_throne()
+  expect app.game.day == 6 and whereabouts(app).0 == "Gallery"
+  expect grid.neighbors(throne_room).any(room => app.game.palace.is_open(room, throne_room))
+  expect play(edit app, "2")
+    .contains("\"Tribute! At last!\" The Tamarins adore the bell, and now owe you 7 favors.")
 }
 
 test "f steps through the families that she has met" {

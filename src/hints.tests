@@ -5,8 +5,8 @@ import ./family { Family }
 import ./game { Game }
 import ./pages { Chapter }
 import ./player {
-  app_for, counted, moments_by_day, play, press_keys, rows_on_screen, sample_moments, sample_screen,
-  words_on_screen,
+  app_for, counted, moments_by_day, palace_after, play, press_keys, rows_on_screen, sample_moments,
+  sample_screen, screen_of, words_on_screen,
 }
 import ./samples
 import ./story
@@ -39,6 +39,20 @@ test "the hint for p speaks only of her motions, since a pledge counts 0 if she'
   expect counted(minutes, "Macaques") == "0 0 +4"
   expect minutes.contains("CARRIED") and minutes.contains("13 aye")
   expect hint == "Press p to promise the Macaques a ♥ room by night 4 (+5 on your motions)."
+}
+
+test "the hint offers the pledge of a family that has been given a room that it wants" {
+  expect hint_on(screen_of(palace_after(9, "\rw3\rdd3\r\r")))
+    == "The Howlers have a ♥ room. Press p to collect their pledge."
+}
+
+test "with no daylight left, the hint offers a pledge before it sends her to the council" {
+  var app = palace_after(4, "\rwwads")
+  expect app.game.hours == 0
+  expect hint_on(screen_of(app))
+    == "Press p to promise the Macaques a ♥ room by night 3 (+5 on your motions)."
+  expect hint_on(play(edit app, "p")) == "The sun is down. Press Enter for the council."
+  expect app.game.pledge_of(:macaques) == :promised(3)
 }
 
 fn families_named(text: Str) -> List<Family> {

@@ -1,6 +1,8 @@
 // The pages around the game: the rules, the question on quitting and the ending.
 import ./app { App }
-import ./player { play, press_keys, sample_app, sample_screen }
+import ./player {
+  after_keys, app_near_the_throne, play, press_keys, sample_app, sample_screen, whereabouts,
+}
 import ./samples
 
 test "the rules have three pages, and leave her draft as it was" {
@@ -8,6 +10,20 @@ test "the rules have three pages, and leave her draft as it was" {
   last = sample_screen("?\r\r").lines()
   expect last[3].starts_with(" NOTICE") and last[19].ends_with("may come up on another day.")
   expect sample_screen("w\r\t?" + each("\r\r\r", "\x1b")) == sample_screen("w\r\t")
+}
+
+test "the space bar turns the pages, k and j walk, and q says how to start the palace again" {
+  var app = App.new(Challenge.new(1))
+  day = play(edit app, " ")
+  expect day.starts_with(" Day 1 ")
+  expect play(edit app, "?  ").contains("T H E   S P E A K E R S")
+  expect play(edit app, " ") == day
+  press_keys(edit app, "k")
+  expect whereabouts(app) == ("Cloister", 8)
+  press_keys(edit app, "j")
+  expect whereabouts(app) == ("Courtyard", 7)
+  expect play(edit app, "q")
+    .contains("Your game isn't saved. To start this one again, give 1 as the argument.")
 }
 
 test "the day's keys and the rules mention b and m, and still fit" {
@@ -38,4 +54,18 @@ test "walking into the throne room ends the game, and she can play again" {
 
   (key, title) = each(("r", "This is palace 4294967295."), ("n", "This is palace 0."))
   expect play(edit app, key).contains(title) and app.game.day == 1
+}
+
+test "the Surveyor has a word for her if she ties with him, or is slower" {
+  (delay, nights, remark) = each(
+    ("", 11, "He will point out that he did it first."),
+    ("\rn", 12, "He sends his sympathy, in a letter to the newspapers."),
+  )
+  var app = after_keys(app_near_the_throne(), "2\rn\r\r\rn\rn\rn\r\r\rn\rn")
+  expect app.game.day == 12
+  ending = play(edit app, "{delay}dd")
+  expect ending.contains(
+    "You finished palace 4 in {nights} nights, and the Royal Surveyor took 11."
+  )
+  expect ending.contains(remark)
 }

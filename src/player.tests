@@ -24,6 +24,14 @@ pub fn palace_after(number: u32, keys: Str) -> App {
   after_keys(App.new(Challenge.new(number)), keys)
 }
 
+// It's day 6, the throne room's door is open, and she's two steps west of that room.
+pub fn app_near_the_throne() -> App {
+  palace_after(
+    4,
+    "\rapdww1\rssd\r\rsdasa\r\r\rddddwww\r\rdw4dw3\rd\r\rdasapd\rddwww\r\rwdwa\rddd\r\r",
+  )
+}
+
 pub fn app_on_each_screen() -> List<App> {
   three_votes = "w" + "\r\t\r\r".repeat(3)
   var apps = ["", "?", "?\r", "?\r\r", "dq", "w\r", "w\r\t\r", "m", "{three_votes}ma"].map(
@@ -67,6 +75,11 @@ pub fn press_keys(edit app: App, keys: Str) {
 pub fn after_keys(take app: App, keys: Str) -> App {
   press_keys(edit app, keys)
   app
+}
+
+// The name of her room, and the hours that she has left.
+pub fn whereabouts(app: App) -> (Text, Int) {
+  (app.game.palace.rooms[app.game.position].place.title, app.game.hours)
 }
 
 pub fn screen_of(app: App) -> Text { view.page_of(app).text() }

@@ -4,7 +4,7 @@ import ./expeditions { expedition, game_after, model_dots, model_thread }
 import ./ink
 import ./player {
   after_bytes, after_keys, app_for, dots_on_map, palace_after, press_keys, rows_on_screen,
-  words_on_screen,
+  whereabouts, words_on_screen,
 }
 import ./story
 
@@ -34,10 +34,6 @@ test "a new or restarted game begins with the thread wound in" {
   var app = App { ..palace_after(4, "\rwwa"), screen: :ending }
   press_keys(edit app, each("n\r", "r\r"))
   expect app.game.thread == [courtyard] and dots_on_map(app) == []
-}
-
-fn whereabouts(app: App) -> (Text, Int) {
-  (app.game.palace.rooms[app.game.position].place.title, app.game.hours)
 }
 
 fn check_refusal(edit app: App, message: Str) {
