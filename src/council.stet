@@ -203,22 +203,34 @@ pub fn Game.propose(edit self, motion: Motion) -> Minutes {
   }
 
   if @due_motion() is not none { fail OutOfTurn.speaker_first }
-  var minutes = Minutes { night: @day, vote: @forecast(motion) }
+  held = @forecast(motion)
   @agenda = :clear  // Any notice has lapsed.
-  if minutes.vote.is_carried() {
-    @palace = @admit(motion)
-    minutes.defection = @seats.follow_fortune(minutes.vote)
-    for at, ballot in minutes.vote.ballots {
-      invariant every i in 0..family_count {
-        is_spent = i < at and minutes.vote.ballots[i].relies_on_favors()
-        @relations[i].favors == if is_spent { 0 } else { (old @relations)[i].favors }
-      }
+  minutes = @settle(held, :mapmaker)
+  @begin_day()
+  minutes
+}
 
-      if ballot.relies_on_favors() { @relations[Int(ballot.family)].favors = 0 }
-    }
+// Does all that follows from a vote, whether on her motion or a Speaker's, and returns its record.
+fn Game.settle(edit self, take held: Vote, mover: Mover) -> Minutes {
+  proved require @agenda is not :notice(_) and is_in_order(held.motion, self)
+  proved require held.ballots.size == family_count
+  proved require every family: Family { held.ballots[Int(family)].family == family }
+
+  var minutes = Minutes { night: @day, vote: held, mover }
+  if minutes.vote.is_carried() {
+    @palace = @admit(minutes.vote.motion)
+    minutes.defection = @seats.follow_fortune(minutes.vote)
   }
 
-  @begin_day()
+  for at, ballot in minutes.vote.ballots {
+    invariant every i in 0..family_count {
+      is_spent = i < at and minutes.spends_favors_of(minutes.vote.ballots[i])
+      @relations[i].favors == if is_spent { 0 } else { (old @relations)[i].favors }
+    }
+
+    if minutes.spends_favors_of(ballot) { @relations[Int(ballot.family)].favors = 0 }
+  }
+
   minutes
 }
 

@@ -81,7 +81,7 @@ pub type Game {
   }
   claim every method except [hear_speaker] { @unvoted == old @unvoted }
   claim every method except [hear_speaker, propose, sleep, begin_day] { @agenda == old @agenda }
-  claim every method except [propose, hear_speaker] {
+  claim every method except [propose, hear_speaker, settle] {
     @palace == old @palace and @seats == old @seats
   }
   claim every method except [walk, hurry_back] {
@@ -89,7 +89,7 @@ pub type Game {
   }
   claim every method except [propose, sleep, begin_day] { @day == old @day }
   claim every method except [walk, hurry_back, propose, sleep, begin_day] { @hours == old @hours }
-  claim every method except [give, propose, hear_speaker] {
+  claim every method except [give, propose, hear_speaker, settle] {
     every i in 0..family_count { @relations[i].favors == (old @relations)[i].favors }
   }
   claim every method except [collect_pledge] {

@@ -100,23 +100,7 @@ pub fn Game.hear_speaker(edit self, stand: Stand) -> Minutes {
   }
 
   held = @speakers_forecast(stand) else fail OutOfTurn.no_motion_due
-  changed = @admit(held.motion)
-  var minutes = Minutes { night: @day, vote: held, mover: :speaker(@speaker(), stand) }
   @agenda = :heard
   @unvoted.retain(subject => subject != held.motion.subject())
-  if held.is_carried() {
-    @palace = changed
-    minutes.defection = @seats.follow_fortune(held)
-  } else {
-    for at, ballot in held.ballots {
-      invariant every i in 0..family_count {
-        is_spent = i < at and held.ballots[i].is_held_back_by_favors()
-        @relations[i].favors == if is_spent { 0 } else { (old @relations)[i].favors }
-      }
-
-      if ballot.is_held_back_by_favors() { @relations[Int(ballot.family)].favors = 0 }
-    }
-  }
-
-  minutes
+  @settle(held, :speaker(@speaker(), stand))
 }
