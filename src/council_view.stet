@@ -6,17 +6,18 @@ import ./draft { Draft }
 import ./family { Family, Resource }
 import ./game { Game, Ruling }
 import ./ink
-import ./map_view { below, beside }
+import ./map_view { Extras, Mark, below, beside }
 import ./palace { Motion, Objection }
 import ./vote { Ballot, Stand, Vote }
 import ./vote_view { Leaning }
 
 pub fn draw(edit page: Frame, game: Game, drafted: Draft) {
-  draw_chamber(edit page, game, "Parliament is in session")
-  match drafted {
-    :door(a, b) => map_view.point_at_door(edit page, a, b)
-    :room(room, _) => map_view.point_at_room(edit page, room)
+  pointer: Mark = match drafted {
+    :door(a, b) => :arrows(palace.door_between(a, b))
+    :room(room, _) => :corners(room)
   }
+
+  draw_chamber(edit page, game, "Parliament is in session", pointer)
 
   // She comes here with a notice unheard only if its motion has lapsed.
   if game.agenda is :notice(_) {
@@ -46,8 +47,7 @@ pub fn draw(edit page: Frame, game: Game, drafted: Draft) {
 
 pub fn draw_hearing(edit page: Frame, game: Game, stand: Stand) {
   vote = game.speakers_forecast(stand) else panic("only a motion that's due gets a hearing")
-  draw_chamber(edit page, game, "The Speaker has the floor")
-  map_view.mark(edit page, vote.motion.subject())
+  draw_chamber(edit page, game, "The Speaker has the floor", :arrows(vote.motion.subject()))
   ink.put_prose(edit page, below, "The {game.speaker().title} move:")
   ink.put_prose(edit page, below + 1, debate.wording(game, vote.motion))
   draw_count(edit page, game, vote, "favors")
@@ -69,10 +69,10 @@ pub fn draw_hearing(edit page: Frame, game: Game, stand: Stand) {
   ])
 }
 
-fn draw_chamber(edit page: Frame, game: Game, heading: Str) {
+fn draw_chamber(edit page: Frame, game: Game, heading: Str, mark: Mark) {
   page.put(1, 0, "Night {game.day}  ", ink.bold(ink.plain))
   page.append(heading, ink.gold)
-  map_view.draw(edit page, game, none)
+  map_view.draw(edit page, game, Extras { mark })
   map_view.draw_legend(edit page)
   for family in Family.all {
     page.put(beside, row_of(family), "{Int(family) + 1} ", ink.gold)

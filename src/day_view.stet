@@ -4,7 +4,7 @@ import ./app { App }
 import ./family { Family, Gift, Resource }
 import ./game { Game, daylight_hours }
 import ./ink
-import ./map_view
+import ./map_view { Extras, Mark }
 import ./story
 
 // The rows between her satchel and the list of keys.
@@ -17,13 +17,11 @@ pub fn draw(edit page: Frame, app: App) {
   page.append("○".repeat(daylight_hours - game.hours), ink.faint)
   page.append(" {game.hours.with_noun("hour", "hours")} until dusk", ink.soft)
 
-  map_view.draw(edit page, game, app.highlighted)
-  map_view.draw_thread(edit page, game)
+  // A room's corners could be under the banner, so a notice marks even a room with arrows.
+  mark: Mark? = if game.agenda is :notice(motion) { :arrows(motion.subject()) } else { none }
+  map_view.draw(edit page, game, Extras { highlighted: app.highlighted, shows_thread: true, mark })
   map_view.draw_legend(edit page)
-  if game.agenda is :notice(motion) {
-    map_view.draw_banner(edit page, story.banner(game))
-    map_view.mark(edit page, motion.subject())
-  }
+  if game.agenda is :notice(_) { map_view.draw_banner(edit page, story.banner(game)) }
 
   for index, family in Family.all {
     draw_notes(edit page, 1 + 3 * index, game, family, app.highlighted == some(family))

@@ -3,7 +3,7 @@ import extra/tui { Frame, Style }
 import ./family { Family, Resource }
 import ./forage
 import ./game { Game }
-import ./grid { Room, throne_room }
+import ./grid { Direction, Room, throne_room }
 import ./ink
 import ./palace { Barrier, Subject }
 
@@ -18,16 +18,23 @@ const top = 1
 pub const beside = grid.columns * room_width + 2
 pub const below = top + grid.rows * room_height + 1
 
-const pointer = ink.inverted(ink.plain)
+const mark_style = ink.inverted(ink.plain)
 
-// If a family is highlighted, the rooms that it can't reach fade, and those it wants get a heart.
-pub fn draw(edit page: Frame, game: Game, highlighted: Family?) {
+// Picks out a door or a room. Arrows go on each side of a door, or of a room's name.
+pub type Mark = arrows(Subject) | corners(Room)
+
+// What a screen shows on the map, besides the palace. If a family is highlighted, the rooms that it
+// can't reach fade, and those it wants get a heart.
+pub data Extras { highlighted: Family? = none, shows_thread: Bool = false, mark: Mark? = none }
+
+pub fn draw(edit page: Frame, game: Game, extras: Extras) {
   draw_outline(edit page, game)
-  for (a, b) in grid.adjoining_pairs() {
-    if game.knows_barrier(a, b) { draw_barrier(edit page, a, b, game.palace.between(a, b)) }
+  for room in grid.all_rooms() {
+    draw_walls(edit page, game, room, extras)
+    draw_room(edit page, game, room, extras.highlighted)
   }
 
-  for room in grid.all_rooms() { draw_room(edit page, game, room, highlighted) }
+  if extras.mark is some(:corners(room)) { draw_corners(edit page, room) }
 }
 
 pub fn draw_legend(edit page: Frame) {
@@ -73,41 +80,91 @@ fn junction(column: Int, row: Int) -> Str {
   if column == 0 { pieces[0] } else if column < grid.columns { pieces[1] } else { pieces[2] }
 }
 
-// The column, row and width of the doorway between two rooms.
-fn doorway(a: Room, b: Room) -> (Int, Int, Size) {
-  (x, y) = corner_of(max(a, b))
-  if grid.row_of(a) == grid.row_of(b) { (x, y + 2, 1) } else { (x + 4, y, 3) }
-}
+// All that decides how a doorway looks. One that she hasn't mapped looks like a wall.
+data Doorway { barrier: Barrier = :wall, has_thread: Bool = false, has_arrows: Bool = false }
 
-fn draw_barrier(edit page: Frame, a: Room, b: Room, barrier: Barrier) {
-  (x, y, width) = doorway(a, b)
-  match barrier {
-    :wall => {}
-    :shut_door => page.put(x, y, "▒".repeat(width), ink.gold)
-    :open_door => page.put(x, y, " ".repeat(width), ink.plain)
+fn doorway_toward(direction: Direction, room: Room, game: Game, extras: Extras) -> Doorway {
+  next = grid.neighbor(room, direction) else return Doorway {}
+  if not game.knows_barrier(room, next) { return Doorway {} }
+  Doorway {
+    barrier: game.palace.between(room, next),
+    has_thread: extras.shows_thread and game.has_thread_between(room, next),
+    has_arrows: extras.mark == some(:arrows(palace.door_between(room, next))),
   }
 }
 
-// A door that has been shut on the thread still has to look shut. In a side wall the thread takes
-// the door's only cell, so that door is drawn taller. A notice's arrows leave no room for that, so
-// there the dot gives way.
-pub fn draw_thread(edit page: Frame, game: Game) {
-  for at in 1..game.thread.size {
-    (a, b) = (game.thread[at - 1], game.thread[at])
-    (x, y, width) = doorway(a, b)
-    is_shut = not game.palace.is_open(a, b)
-    is_marked = game.agenda is :notice(motion) and motion.subject() == :door(min(a, b), max(a, b))
-    if is_shut and width == 1 and is_marked { continue }
-    page.put(
-      x + width / 2,
-      y,
-      "·",
-      if is_shut { ink.inverted(ink.gold) } else { ink.bold(ink.plain) },
-    )
-    if is_shut and width == 1 {
-      for row in [y - 1, y + 1] { page.put(x, row, "▒", ink.gold) }
-    }
+// One cell of a wall. Where a wall has no tile, its outline shows.
+table Tile      | glyph: Str | style: Style {
+  gap           | " "        | ink.plain
+  lattice       | "▒"        | ink.gold
+  thread        | "·"        | ink.bold(ink.plain)
+  caught_thread | "·"        | ink.inverted(ink.gold)
+  up_arrow      | "▲"        | mark_style
+  down_arrow    | "▼"        | mark_style
+  left_arrow    | "◄"        | mark_style
+  right_arrow   | "►"        | mark_style
+}
+
+table door_tile(barrier: Barrier, has_thread: Bool) -> Tile? {
+  :wall      | _     => none
+  :open_door | false => :gap
+  :open_door | true  => :thread
+  :shut_door | false => :lattice
+  :shut_door | true  => :caught_thread
+}
+
+// The five cells in the middle of a room's north wall, from left to right.
+fn north_wall_tiles(doorway: Doorway) -> [Tile?; 5] {
+  edge = door_tile(doorway.barrier, has_thread: false)
+  middle = door_tile(doorway.barrier, doorway.has_thread)
+  if doorway.has_arrows { return [:right_arrow, edge, middle, edge, :left_arrow] }
+  [none, edge, middle, edge, none]
+}
+
+// The three cells of a side wall, from top to bottom. Its door is only one cell, and has to look
+// shut even with the thread in it. So such a door is drawn taller, or if it has arrows, which leave
+// no room for that, the thread gives way. `arrow` points at the name of a room beside the wall.
+fn side_wall_tiles(doorway: Doorway, arrow: Tile?) -> [Tile?; 3] {
+  is_caught = doorway.barrier is :shut_door and doorway.has_thread
+  middle = door_tile(doorway.barrier, doorway.has_thread)
+  if doorway.has_arrows and is_caught { return [:down_arrow, :lattice, :up_arrow] }
+  if doorway.has_arrows { return [:down_arrow, middle, :up_arrow] }
+  if is_caught { return [arrow else :lattice, middle, :lattice] }
+  [arrow, middle, none]
+}
+
+// The arrow in the side wall between two rooms, if either's name has arrows. None is the outside.
+fn name_arrow(west: Room?, east: Room?, mark: Mark?) -> Tile? {
+  some(:arrows(:room(marked))) = mark else return none
+  if west == some(marked) {
+    :left_arrow
+  } else if east == some(marked) {
+    :right_arrow
+  } else {
+    none
   }
+}
+
+// Each room draws its north and west walls, and the last in a row its east wall too, so that each
+// wall's tiles are chosen once.
+fn draw_walls(edit page: Frame, game: Game, room: Room, extras: Extras) {
+  (x, y) = corner_of(room)
+  for at, tile in north_wall_tiles(doorway_toward(:north, room, game, extras)) {
+    put_tile(edit page, x + 3 + at, y, tile)
+  }
+
+  arrow = name_arrow(grid.neighbor(room, :west), room, extras.mark)
+  for at, tile in side_wall_tiles(doorway_toward(:west, room, game, extras), arrow) {
+    put_tile(edit page, x, y + 1 + at, tile)
+  }
+
+  if grid.neighbor(room, :east) is none {
+    put_tile(edit page, x + room_width, y + 1, name_arrow(room, none, extras.mark))
+  }
+}
+
+fn put_tile(edit page: Frame, x: Int, y: Int, tile: Tile?) {
+  if tile is some(shown) { page.put(x, y, shown.glyph, shown.style) }
 }
 
 fn draw_room(edit page: Frame, game: Game, room: Room, highlighted: Family?) {
@@ -157,34 +214,10 @@ pub fn draw_banner(edit page: Frame, text: Str) {
   page.put((beside - text.char_count() - 2) / 2, top, " {text} ", ink.inverted(ink.gold))
 }
 
-// Marks what a Speaker's motion concerns. A room's corners could be under the banner, so its name
-// gets the arrows.
-pub fn mark(edit page: Frame, subject: Subject) {
-  match subject {
-    :door(a, b) => point_at_door(edit page, a, b)
-    :room(room) => {
-      (x, y) = corner_of(room)
-      page.put(x, y + 1, "►", pointer)
-      page.put(x + room_width, y + 1, "◄", pointer)
-    }
-  }
-}
-
-pub fn point_at_door(edit page: Frame, a: Room, b: Room) {
-  (x, y, width) = doorway(a, b)
-  if width == 1 {
-    page.put(x, y - 1, "▼", pointer)
-    page.put(x, y + 1, "▲", pointer)
-  } else {
-    page.put(x - 1, y, "►", pointer)
-    page.put(x + width, y, "◄", pointer)
-  }
-}
-
-pub fn point_at_room(edit page: Frame, room: Room) {
+fn draw_corners(edit page: Frame, room: Room) {
   (x, y) = corner_of(room)
-  page.put(x, y, "╔══", pointer)
-  page.put(x + room_width - 2, y, "══╗", pointer)
-  page.put(x, y + room_height, "╚══", pointer)
-  page.put(x + room_width - 2, y + room_height, "══╝", pointer)
+  page.put(x, y, "╔══", mark_style)
+  page.put(x + room_width - 2, y, "══╗", mark_style)
+  page.put(x, y + room_height, "╚══", mark_style)
+  page.put(x + room_width - 2, y + room_height, "══╝", mark_style)
 }

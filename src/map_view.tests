@@ -10,7 +10,7 @@ import ./samples
 fn drawn(highlighted: Family?) -> Text {
   var game = Game.new(samples.sample_setup()), page = ink.blank_page()
   game.walk(:north)
-  draw(edit page, game, highlighted)
+  draw(edit page, game, Extras { highlighted })
   page.text().trim()
 }
 
@@ -47,14 +47,14 @@ fn style_of(page: Frame, title: Str) -> Style? {
 
 test "the throne room fades with the other rooms that a family can't reach" {
   var page = ink.blank_page()
-  draw(edit page, Game.new(samples.sample_setup()), :langurs)
+  draw(edit page, Game.new(samples.sample_setup()), Extras { highlighted: :langurs })
   expect style_of(page, "Cistern") == ink.faint and style_of(page, "Baths") != ink.faint
   expect style_of(page, "Throne") == ink.faint
 }
 
 fn check_names(game: Game, highlighted: Family?) {
   var page = ink.blank_page()
-  draw(edit page, game, highlighted)
+  draw(edit page, game, Extras { highlighted })
   for room in grid.all_rooms() {
     chamber = game.palace.rooms[room]
     shown = style_of(page, chamber.place.title)

@@ -22,9 +22,11 @@ pub type Motion = open(Room, Room) | shut(Room, Room) | grant(Room, Family)
 // The door or room that a motion concerns. A door has its upper or left room first.
 pub type Subject = door(Room, Room) | room(Room)
 
+pub fn door_between(a: Room, b: Room) -> Subject { :door(min(a, b), max(a, b)) }
+
 pub fn Motion.subject(self) -> Subject {
   match self {
-    :open(a, b) | :shut(a, b) => :door(min(a, b), max(a, b))
+    :open(a, b) | :shut(a, b) => door_between(a, b)
     :grant(room, _) => :room(room)
   }
 }

@@ -30,6 +30,10 @@ fn thread_after_step(thread: [Room], next: Room) -> List<Room> {
   if thread.find(next) is some(at) { thread[..at + 1] } else { thread + [next] }
 }
 
+pub fn Game.has_thread_between(self, a: Room, b: Room) -> Bool {
+  @thread.find(a) is some(i) and @thread.find(b) is some(j) and (i - j).abs() == 1
+}
+
 spec fn is_thread_open(game: Game) -> Bool {
   leads(game.palace, game.thread, courtyard, game.position)
 }
