@@ -11,18 +11,18 @@ import ./palace { Motion, is_enacted }
 import ./story
 import ./vote { Stand }
 
+// A vote and its news of promises, as they were shown on their night.
+pub data Report { minutes: Minutes, news: List<Text> }
+
 pub type Screen =
   | day
   | hearing(Stand)  // the Speaker's motion
   | council(Draft)  // her own
-  | minutes(Minutes, news: List<Text>)
+  | report(Report)  // of the vote that has just been held
   | ending
 
 // A page that covers the screen until it's dismissed.
 pub type Cover = title | rules(Chapter) | leaving
-
-// A vote and its news of promises, as they were shown on their night.
-pub data Report { minutes: Minutes, news: List<Text> }
 
 // What she sees while she's reading the minutes: one of the reports, or that there are none.
 pub type Reading = report(index: Int) | no_vote_yet
@@ -66,7 +66,7 @@ spec fn has_held_vote(key: Key, before: App, after: App) -> Bool {
   key is :enter
     and before.cover is none
     and before.reading is none
-    and after.screen is :minutes(minutes, _)
+    and after.screen is :report(Report { minutes, .. })
     and match before.screen {
       :council(drafted) => drafted.motion(before.game) is some(motion)
         and before.game.forecast(motion) returns forecast
@@ -85,14 +85,14 @@ spec fn keeps_order_of_business(app: App) -> Bool {
     :day => app.game.agenda is not :heard
     :hearing(_) => is_motion_due(app.game)
     :council(_) => not is_motion_due(app.game)
-    :minutes(_, _) | :ending => true
+    :report(_) | :ending => true
   }
 }
 
 // Says that the minutes on the screen are of a carried motion, which is all that changed the
 // palace.
 spec fn shows_enactment(before: App, after: App) -> Bool {
-  after.screen is :minutes(minutes, _)
+  after.screen is :report(Report { minutes, .. })
     and minutes.vote.is_carried()
     and is_enacted(minutes.vote.motion, before.game.palace, after.game.palace)
 }
@@ -119,7 +119,7 @@ pub fn App.press(edit self, key: Key) {
   }
 
   // New minutes are always of that motion, and if they say that it carried, it has taken effect.
-  claim if @screen is :minutes(minutes, _) and @screen != old @screen {
+  claim if @screen is :report(Report { minutes, .. }) and @screen != old @screen {
     has_held_vote(key, old self, self)
       and if minutes.vote.is_carried() { shows_enactment(old self, self) }
   }
@@ -127,8 +127,8 @@ pub fn App.press(edit self, key: Key) {
   // New minutes are kept just as they're shown, and only a new game loses or alters any.
   claim if starts_new_game(key, old self) {
     @reports.size == 0
-  } else if @screen is :minutes(minutes, news) and @screen != old @screen {
-    @reports.value == (old @reports).value + [Report { minutes, news }]
+  } else if @screen is :report(report) and @screen != old @screen {
+    @reports.value == (old @reports).value + [report]
   } else {
     @reports == old @reports
   }
@@ -169,7 +169,7 @@ pub fn App.press(edit self, key: Key) {
     :day => @press_by_day(key)
     :hearing(stand) => @press_at_hearing(key, stand)
     :council(drafted) => @press_at_council(key, drafted)
-    :minutes(_, _) => if key is :enter | :escape | :char(' ') { @close_minutes() }
+    :report(_) => if key is :enter | :escape | :char(' ') { @close_report() }
     :ending => @press_at_ending(key)
   }
 }
@@ -218,7 +218,7 @@ fn App.press_by_day(edit self, key: Key) {
 
 fn App.open_council(edit self) { @screen = :council(:room(@game.position, none)) }
 
-fn App.close_minutes(edit self) {
+fn App.close_report(edit self) {
   if @game.agenda is :heard { @open_council() } else { @screen = :day }
 }
 
@@ -234,12 +234,12 @@ fn App.press_at_hearing(edit self, key: Key, stand: Stand) {
 fn App.hear_speaker(edit self, stand: Stand) {
   before = copy @game
   minutes = @game.hear_speaker(stand) catch _ { panic("only a motion that's due gets a hearing") }
-  @show_minutes(minutes, debate.promise_news(before, @game))
+  @show_report(Report { minutes, news: debate.promise_news(before, @game) })
 }
 
-fn App.show_minutes(edit self, take minutes: Minutes, take news: List<Text>) {
-  @reports.edit_value(reports => reports.push(Report { minutes, news }))
-  @screen = :minutes(minutes, news)
+fn App.show_report(edit self, take report: Report) {
+  @reports.edit_value(reports => reports.push(report))
+  @screen = :report(report)
 }
 
 fn App.press_at_council(edit self, key: Key, drafted: Draft) {
@@ -260,7 +260,7 @@ fn App.press_at_council(edit self, key: Key, drafted: Draft) {
 fn App.propose(edit self, motion: Motion) {
   claim @game.palace == (old @game).palace or shows_enactment(old self, self)
   claim if @screen != old @screen
-      and @screen is :minutes(minutes, _)
+      and @screen is :report(Report { minutes, .. })
       and minutes.vote.is_carried() {
     shows_enactment(old self, self)
   }
@@ -269,7 +269,7 @@ fn App.propose(edit self, motion: Motion) {
 
   // If the motion is out of order, the council's screen already says why.
   minutes = @game.propose(motion) catch _ { return }
-  @show_minutes(minutes, debate.promise_news(before, @game))
+  @show_report(Report { minutes, news: debate.promise_news(before, @game) })
   @message = story.dawn(before, @game, [])
 }
 

@@ -63,7 +63,7 @@ test "the busiest mornings in the courtyard fit in the message's rows" (number: 
     var app = copy start
     for char in "\rp{day.repeat(4)}".chars {
       press_keys(edit app, "{char}")
-      while app.screen is :hearing(_) | :minutes(_, _) { app.press(:enter) }
+      while app.screen is :hearing(_) | :report(_) { app.press(:enter) }
       expect ink.prose_rows(app.message) <= message_rows
     }
 

@@ -55,7 +55,7 @@ test "the rules and the question on quitting return to the page that she was rea
 
 test "m does nothing on other screens" {
   for app in app_on_each_screen() {
-    if app.cover is not none or app.screen is :minutes(_, _) | :ending {
+    if app.cover is not none or app.screen is :report(_) | :ending {
       expect after_keys(app, "m") == app
     }
   }
@@ -82,7 +82,7 @@ fn check_old_minutes(before: App, seen: [Text]) {
 test "after every night, all the old minutes still say what they said" (seed: u32) {
   var seen = List<Text>()
   for app in promises.check_promises(seed).nights {
-    if app.screen is :minutes(_, _) { seen.push(above_keys(screen_of(app))) }
+    if app.screen is :report(_) { seen.push(above_keys(screen_of(app))) }
     check_old_minutes(App { ..app, screen: :day }, seen)
   }
 }

@@ -49,7 +49,7 @@ pub fn page_of(app: App) -> Frame {
     some(:rules(chapter)) => pages.draw_rules(edit page, chapter)
     some(:leaving) => pages.draw_leaving(edit page, app.challenge)
     none => match app.reading {
-      some(:report(index)) => vote_view.draw_old_minutes(edit page, app.game, app.reports[index])
+      some(:report(index)) => vote_view.draw_old_report(edit page, app.game, app.reports[index])
       some(:no_vote_yet) => vote_view.draw_no_minutes(edit page)
       none => draw_screen(edit page, app)
     }
@@ -63,7 +63,7 @@ fn draw_screen(edit page: Frame, app: App) {
     :day => day_view.draw(edit page, app)
     :hearing(stand) => council_view.draw_hearing(edit page, app.game, stand)
     :council(drafted) => council_view.draw(edit page, app.game, drafted)
-    :minutes(minutes, news) => vote_view.draw_minutes(edit page, app.game, minutes, news)
+    :report(report) => vote_view.draw_report(edit page, app.game, report)
     :ending => pages.draw_ending(edit page, app.game, app.challenge)
   }
 }

@@ -3,7 +3,7 @@ import extra/tui { Frame, Style }
 import ./app { Report }
 import ./debate
 import ./family { Resource }
-import ./game { Game, Minutes }
+import ./game { Game }
 import ./ink
 import ./vote { Ballot, Mover, Stance, Vote }
 
@@ -43,14 +43,14 @@ const resource_width = 15
 const favors_left = 58
 const aftermath_top = table_top + 13
 
-pub fn draw_minutes(edit page: Frame, game: Game, minutes: Minutes, news: [Text]) {
-  draw_result(edit page, game, minutes, news)
-  next = if minutes.mover is :mapmaker { "sleep until dawn" } else { "your own motion" }
+pub fn draw_report(edit page: Frame, game: Game, report: Report) {
+  draw_result(edit page, game, report)
+  next = if report.minutes.mover is :mapmaker { "sleep until dawn" } else { "your own motion" }
   ink.put_keys(edit page, [("Enter", next)])
 }
 
-pub fn draw_old_minutes(edit page: Frame, game: Game, report: Report) {
-  draw_result(edit page, game, report.minutes, report.news)
+pub fn draw_old_report(edit page: Frame, game: Game, report: Report) {
+  draw_result(edit page, game, report)
   ink.put_keys(edit page, [("←", "earlier"), ("→", "later"), ("Enter/Esc/m", "back")])
 }
 
@@ -60,7 +60,8 @@ pub fn draw_no_minutes(edit page: Frame) {
 }
 
 // The game may have moved on since the vote, so it's used only for the names of its rooms.
-fn draw_result(edit page: Frame, game: Game, minutes: Minutes, news: [Text]) {
+fn draw_result(edit page: Frame, game: Game, report: Report) {
+  minutes = report.minutes
   vote = minutes.vote
   page.put(1, 0, "Night {minutes.night}  ", ink.bold(ink.plain))
   if vote.is_carried() {
@@ -88,7 +89,7 @@ fn draw_result(edit page: Frame, game: Game, minutes: Minutes, news: [Text]) {
     draw_ballot(edit page, table_top + 2 + 2 * index, ballot, minutes.mover)
   }
 
-  draw_aftermath(edit page, debate.aftermath(minutes) + news)
+  draw_aftermath(edit page, debate.aftermath(minutes) + report.news)
 }
 
 // Each sentence starts a row, unless they would then run into the list of keys.

@@ -11,7 +11,7 @@ test "the minutes show every number behind the vote" {
   _ = game.collect_pledge()
   for direction in [grid.Direction.east, :north] { game.walk(direction) }
   minutes = game.propose(:open(11, 12))
-  draw_minutes(edit page, game, minutes, [])
+  draw_report(edit page, game, Report { minutes, news: [] })
   expect page.text().lines().map(line => line.trim_prefix(" "))[..19].join("\n") == """
     Night 1   DEFEATED
 
@@ -40,7 +40,7 @@ test "a Speaker's minutes name the mover and her stand, and show the favors as c
   game.sleep()
   _ = game.give(:comb)
   minutes = game.hear_speaker(:opposed)
-  draw_minutes(edit page, game, minutes, [])
+  draw_report(edit page, game, Report { minutes, news: [] })
   expect page.text().lines().map(line => line.trim_prefix(" "))[..20].join("\n") == """
     Night 2   DEFEATED
     Moved by the Macaques. You opposed it.
@@ -76,7 +76,7 @@ test "the longest aftermath fits between the ballots and the keys" {
     "You've broken your word to the Macaques, Tamarins and Capuchins, who now count 5 against you.",
   ]
   news = most_news[..each(0..4)]
-  draw_minutes(edit page, game, minutes, news)
+  draw_report(edit page, game, Report { minutes, news })
   expect page.text().lines()[17..].join(" ").words().list().join(" ")
     == (debate.aftermath(minutes) + news + ["Enter sleep until dawn"]).join(" ")
 }
