@@ -9,16 +9,16 @@ import ./grid { Direction, Room }
 import ./pages { Chapter }
 import ./palace { Motion, is_enacted }
 import ./story
-import ./vote { Stand }
+import ./vote { HerStand }
 
 // A vote and its news of promises, as they were shown on their night.
 pub data Report { minutes: Minutes, news: List<Text> }
 
 pub type Screen =
   | day
-  | hearing(Stand)  // the Speaker's motion
-  | council(Draft)  // her own
-  | report(Report)  // of the vote that has just been held
+  | hearing(HerStand)  // the Speaker's motion
+  | council(Draft)     // her own
+  | report(Report)     // of the vote that has just been held
   | ending
 
 // A page that covers the screen until it's dismissed.
@@ -222,7 +222,7 @@ fn App.close_report(edit self) {
   if @game.agenda is :heard { @open_council() } else { @screen = :day }
 }
 
-fn App.press_at_hearing(edit self, key: Key, stand: Stand) {
+fn App.press_at_hearing(edit self, key: Key, stand: HerStand) {
   match key {
     :char('o') => @screen = :hearing(if stand is :silent { :opposed } else { :silent })
     :enter => @hear_speaker(stand)
@@ -231,7 +231,7 @@ fn App.press_at_hearing(edit self, key: Key, stand: Stand) {
   }
 }
 
-fn App.hear_speaker(edit self, stand: Stand) {
+fn App.hear_speaker(edit self, stand: HerStand) {
   before = copy @game
   minutes = @game.hear_speaker(stand) catch _ { panic("only a motion that's due gets a hearing") }
   @show_report(Report { minutes, news: debate.promise_news(before, @game) })

@@ -8,7 +8,7 @@ import ./game { Game, Ruling }
 import ./ink
 import ./map_view { Extras, Mark, below, beside }
 import ./palace { Motion, Objection }
-import ./vote { Ballot, Stand, Vote }
+import ./vote { Ballot, HerStand, Vote }
 import ./vote_view { Leaning }
 
 pub fn draw(edit page: Frame, game: Game, drafted: Draft) {
@@ -45,7 +45,7 @@ pub fn draw(edit page: Frame, game: Game, drafted: Draft) {
   ink.put_keys(edit page, keys.filter(((key, _)) => key != "Esc" or game.agenda is not :heard))
 }
 
-pub fn draw_hearing(edit page: Frame, game: Game, stand: Stand) {
+pub fn draw_hearing(edit page: Frame, game: Game, stand: HerStand) {
   vote = game.speakers_forecast(stand) else panic("only a motion that's due gets a hearing")
   draw_chamber(edit page, game, "The Speaker has the floor", :arrows(vote.motion.subject()))
   ink.put_prose(edit page, below, "The {game.speaker().title} move:")
@@ -121,12 +121,16 @@ fn known_leaning(game: Game, ballot: Ballot) -> Leaning {
   spec is_met = game.relations[Int(ballot.family)].is_met
   claim match result {
     :unknown => not is_met
-    :aye => is_met and ballot.stance() is :aye
-    :abstain => is_met and ballot.stance() is :abstain
-    :nay => is_met and ballot.stance() is :nay
+    :aye => is_met and ballot.family_vote() is :aye
+    :abstain => is_met and ballot.family_vote() is :abstain
+    :nay => is_met and ballot.family_vote() is :nay
   }
 
-  if game.relation(ballot.family).is_met { vote_view.leaning_of(ballot.stance()) } else { :unknown }
+  if game.relation(ballot.family).is_met {
+    vote_view.leaning_of(ballot.family_vote())
+  } else {
+    :unknown
+  }
 }
 
 fn draw_leaning(edit page: Frame, ballot: Ballot, leaning: Leaning, favors_label: Str) {

@@ -40,7 +40,7 @@ pub fn reason(ballot: Ballot, mover: Mover = :mapmaker) -> Text {
   (worst, best) = (worst_first[0], worst_first[worst_first.size - 1])
   gain = ballot.gain()
   is_opposed = mover is :speaker(_, :opposed)
-  match ballot.stance() {
+  match ballot.family_vote() {
     :aye if mover is :speaker(family, _) and family == ballot.family =>
       "\"More {best} for us. That's why we moved it.\""
     :aye if is_opposed and gain <= 0 =>

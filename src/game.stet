@@ -10,7 +10,7 @@ import ./palace {
 }
 import ./route { has_way_in, is_connected, leads }
 import ./seats { Defection, Seats, follows_fortune, seat_count }
-import ./vote { Ballot, Mover, Stand, Vote }
+import ./vote { Ballot, Mover, HerStand, Vote }
 
 pub const daylight_hours = 10
 

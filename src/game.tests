@@ -163,7 +163,7 @@ test "she can neither pass nor propose until the Speaker's motion has been heard
   game.sleep()
   expect game.sleep() fails :speaker_first
   expect game.propose(:shut(16, 17)) fails OutOfTurn.speaker_first
-  _ = game.hear_speaker(each(Stand.all))
+  _ = game.hear_speaker(each(HerStand.all))
   expect game.hear_speaker(:silent) fails OutOfTurn.no_motion_due
   expect game.propose(:shut(16, 17)).night == 2
 }

@@ -19,7 +19,7 @@ pub fn Game.due_motion(self) -> Motion? {
 }
 
 // Returns how the families would vote on the Speaker's motion, if one is due.
-pub fn Game.speakers_forecast(self, stand: Stand) -> Vote? {
+pub fn Game.speakers_forecast(self, stand: HerStand) -> Vote? {
   spec side = if stand is :opposed { -1 } else { 0 }
   claim (result is not none) == is_motion_due(self)
   claim if result is some(counted) {
@@ -52,7 +52,7 @@ pub fn Game.speakers_forecast(self, stand: Stand) -> Vote? {
 }
 
 // Puts the Speaker's motion to the vote, or fails if none is due. The night goes on.
-pub fn Game.hear_speaker(edit self, stand: Stand) -> Minutes {
+pub fn Game.hear_speaker(edit self, stand: HerStand) -> Minutes {
   claim succeeds == is_motion_due(old self)
   claim if fails { identical(self, old self) }
   claim has_found_nothing(old self, self) and @satchel == old @satchel

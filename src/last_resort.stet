@@ -116,7 +116,7 @@ fn buy_door(edit game: Game, near: Room, far: Room) {
   // This is enough even for a family to which she has broken her word.
   earn_favors(edit game, pledge_favors + 1 - loser.gain())
   minutes = game.propose(:open(near, far))
-  prove every i in 0..family_count { minutes.vote.ballots[i].stance() is :aye }
+  prove every i in 0..family_count { minutes.vote.ballots[i].family_vote() is :aye }
   proof vote.carries_if_unanimous(minutes.vote)
 }
 

@@ -8,7 +8,7 @@ import ./palace { Motion, Objection, Palace }
 import ./ruins
 import ./samples
 import ./seats { Defection }
-import ./vote { Stand }
+import ./vote { HerStand }
 
 // Each open door is listed in both directions.
 data Plan { open_doors: Set<(Int, Int)>, holders: List<Family?> }
@@ -118,7 +118,7 @@ pub fn sitting_on(game: Game, motion: Motion) -> Sitting {
   Sitting { defection: defection_among(reckonings), reckonings, needed, is_carried: true, repaid }
 }
 
-pub fn speakers_sitting_on(game: Game, motion: Motion, stand: Stand) -> Sitting {
+pub fn speakers_sitting_on(game: Game, motion: Motion, stand: HerStand) -> Sitting {
   reckonings = Family.all.map(family => reckon(game, motion, family, -Int(stand is :opposed)))
   if reckonings.sum(each => each.adults * Int(each.total > 0)) >= 13 {
     return Sitting {
@@ -266,7 +266,7 @@ fn check_effects(dusk: Game, game: Game, motion: Motion, minutes: Minutes, sitti
   }
 }
 
-fn check_hearing(edit game: Game, motion: Motion, stand: Stand) -> Outcome {
+fn check_hearing(edit game: Game, motion: Motion, stand: HerStand) -> Outcome {
   dusk = copy game
   if refusal_of(dusk, motion) is some(refusal) {
     expect game.hear_speaker(stand) fails :no_motion_due
@@ -291,7 +291,7 @@ fn check_campaign(seed: u32, is_disorderly: Bool) -> List<Outcome> {
     samples.wander(edit game, edit rng)
     if notice is some(motion) {
       expect game.agenda == :notice(motion)
-      hearing = check_hearing(edit game, motion, Stand.all[rng.below(2)])
+      hearing = check_hearing(edit game, motion, HerStand.all[rng.below(2)])
       if hearing is not :lapsed { (notice, voted) = (none, voted + [motion]) }
       outcomes.push(hearing)
     } else {

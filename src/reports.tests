@@ -11,7 +11,7 @@ import ./player { app_for, press_keys, right_of_map, rows_on_screen, squeezed }
 import ./samples
 import ./seats { Seats }
 import ./story
-import ./vote { Stand }
+import ./vote { HerStand }
 
 fn with_sign(number: Int) -> Text {
   if number > 0 { "+{number}" } else { "{number}" }
@@ -157,7 +157,7 @@ pub fn check_proposal(edit app: App) -> List<Text> {
 }
 
 // Does the same for the Speaker's motion, and goes on to her own council.
-fn check_hearing(edit app: App, stand: Stand) -> List<Text> {
+fn check_hearing(edit app: App, stand: HerStand) -> List<Text> {
   dusk = copy app.game
   :notice(motion) = dusk.agenda else panic("a hearing follows a notice")
   if stand is :opposed { app.press(:char('o')) }
@@ -201,7 +201,7 @@ fn check_councils(seed: u32) -> List<Text> {
     app.screen = :day
     app.press(:enter)
     if app.screen is :hearing(_) {
-      shown.append(check_hearing(edit app, Stand.all[rng.below(2)]))
+      shown.append(check_hearing(edit app, HerStand.all[rng.below(2)]))
     }
 
     check_lapse(app)

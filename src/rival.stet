@@ -71,7 +71,7 @@ fn doors_left(palace: Palace) -> [Int; room_count] {
 fn holdouts(vote: Vote) -> List<Ballot> {
   var missing = vote.needed() - vote.count(:aye), chosen = List<Ballot>()
   for ballot in vote.ballots.sorted_by(each => -each.total()) {
-    if missing > 0 and ballot.stance() is not :aye {
+    if missing > 0 and ballot.family_vote() is not :aye {
       chosen.push(ballot)
       missing -= ballot.adults
     }

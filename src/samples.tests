@@ -16,7 +16,7 @@ import ./grid
 import ./palace { Chamber, Motion, Palace }
 import ./ruins
 import ./seats { Seats }
-import ./vote { Stand }
+import ./vote { HerStand }
 
 pub fn sample_palace() -> Palace {
   var built = Palace {}
@@ -121,7 +121,7 @@ pub fn wander(edit game: Game, edit rng: random.Rng) {
 
 // Takes either stand on any Speaker's motion, and then proposes something or passes.
 pub fn spend_night(edit game: Game, edit rng: random.Rng) {
-  if game.due_motion() is not none { _ = game.hear_speaker(Stand.all[rng.below(2)]) }
+  if game.due_motion() is not none { _ = game.hear_speaker(HerStand.all[rng.below(2)]) }
   _ = game.propose(any_motion(edit rng)) catch _ { game.sleep() }
 }
 

@@ -3,12 +3,12 @@ import ./family { Amounts, Family, Resource }
 import ./grid { throne_room }
 import ./palace { Motion }
 
-pub type Stance = aye | nay | abstain
+pub type FamilyVote = aye | nay | abstain
 
 // The position that she takes on a Speaker's motion.
-pub type Stand = silent | opposed
+pub type HerStand = silent | opposed
 
-pub type Mover = mapmaker | speaker(Family, Stand)
+pub type Mover = mapmaker | speaker(Family, HerStand)
 
 // Everything that decides one family's vote. The screen explains the vote from this same record.
 // The favors and the pledge are as they're counted, so their signs are reversed if she's opposed.
@@ -52,7 +52,7 @@ pub spec fn change_in_worth(ballot: Ballot) -> Int {
   worth(ballot.after, ballot.tastes) - worth(ballot.before, ballot.tastes)
 }
 
-pub fn Ballot.stance(self) -> Stance {
+pub fn Ballot.family_vote(self) -> FamilyVote {
   spec offered = worth(@after, @tastes) + @favors + @pledge
   claim (result is :aye) == (offered > worth(@before, @tastes))
   claim (result is :nay) == (offered < worth(@before, @tastes))
@@ -65,7 +65,7 @@ pub fn Ballot.relies_on_favors(self) -> Bool {
   spec without_favors = change_in_worth(self) + @pledge
   claim result == (without_favors <= 0 < without_favors + @favors)
 
-  @stance() is :aye and @gain() + @pledge <= 0
+  @family_vote() is :aye and @gain() + @pledge <= 0
 }
 
 // True if the family doesn't vote aye, but would have without the favors that it owes.
@@ -73,11 +73,11 @@ pub fn Ballot.is_held_back_by_favors(self) -> Bool {
   spec without_favors = change_in_worth(self) + @pledge
   claim result == (without_favors + @favors <= 0 < without_favors)
 
-  @stance() is not :aye and @gain() + @pledge > 0
+  @family_vote() is not :aye and @gain() + @pledge > 0
 }
 
 // Turns a ballot on a motion of hers into one on the same motion from a Speaker.
-pub fn Ballot.with_stand(self, stand: Stand) -> Ballot {
+pub fn Ballot.with_stand(self, stand: HerStand) -> Ballot {
   match stand {
     :silent => Ballot { ..self, favors: 0, pledge: 0 }
     :opposed => Ballot { ..self, favors: -@favors, pledge: -@pledge }
@@ -95,8 +95,8 @@ pub fn opens_throne_room(motion: Motion) -> Bool {
 
 pub data Vote { motion: Motion, ballots: List<Ballot> }
 
-pub fn Vote.count(self, stance: Stance) -> Int {
-  @ballots.sum(ballot => if ballot.stance() == stance { ballot.adults } else { 0 })
+pub fn Vote.count(self, cast: FamilyVote) -> Int {
+  @ballots.sum(ballot => if ballot.family_vote() == cast { ballot.adults } else { 0 })
 }
 
 // A motion needs more than half of all the adults, or two thirds to open the throne room.
@@ -106,7 +106,7 @@ pub fn Vote.needed(self) -> Int {
 }
 
 pub fn Vote.is_carried(self) -> Bool {
-  spec ayes = @ballots.filter(ballot => ballot.stance() is :aye).sum(ballot => ballot.adults)
+  spec ayes = @ballots.filter(ballot => ballot.family_vote() is :aye).sum(ballot => ballot.adults)
   spec others = @ballots.sum(ballot => ballot.adults) - ayes
   claim result == if opens_throne_room(@motion) { ayes >= 2 * others } else { ayes > others }
 
@@ -120,7 +120,7 @@ pub proof fn every_adult_is_counted_once(vote: Vote) {
 
 pub proof fn carries_if_unanimous(vote: Vote) {
   require vote.ballots.size > 0
-  require every ballot in vote.ballots { ballot.adults > 0 and ballot.stance() is :aye }
+  require every ballot in vote.ballots { ballot.adults > 0 and ballot.family_vote() is :aye }
 
   claim vote.is_carried()
 }

@@ -20,10 +20,10 @@ fn vote_of(motion: Motion, ayes: Int, nays: Int, abstaining: Int) -> Vote {
 
 test "favors and pledges have to outweigh a loss" {
   expect loser.gain() == -5
-  expect Ballot { ..loser, favors: 4 }.stance() is :nay
-  expect Ballot { ..loser, favors: 5 }.stance() is :abstain
-  expect Ballot { ..loser, favors: 2, pledge: 4 }.stance() is :aye
-  expect Ballot { ..loser, favors: 6, pledge: -4 }.stance() is :nay
+  expect Ballot { ..loser, favors: 4 }.family_vote() is :nay
+  expect Ballot { ..loser, favors: 5 }.family_vote() is :abstain
+  expect Ballot { ..loser, favors: 2, pledge: 4 }.family_vote() is :aye
+  expect Ballot { ..loser, favors: 6, pledge: -4 }.family_vote() is :nay
 }
 
 test "favors only matter if they tip the vote" {

@@ -5,7 +5,7 @@ import ./debate
 import ./family { Resource }
 import ./game { Game }
 import ./ink
-import ./vote { Ballot, Mover, Stance, Vote }
+import ./vote { Ballot, Mover, FamilyVote, Vote }
 
 // How a family's vote is shown. Before the council, she can't tell how strangers will vote.
 pub table Leaning | word: Str | seat: Str | style: Style {
@@ -15,7 +15,7 @@ pub table Leaning | word: Str | seat: Str | style: Style {
   nay             | "NAY"     | "×"       | ink.bad
 }
 
-pub table leaning_of(stance: Stance) -> Leaning {
+pub table leaning_of(cast: FamilyVote) -> Leaning {
   :aye     => :aye
   :nay     => :nay
   :abstain => :abstain
@@ -76,7 +76,7 @@ fn draw_result(edit page: Frame, game: Game, report: Report) {
   }
 
   ink.put_prose(edit page, 2, debate.wording(game, vote.motion))
-  draw_seats(edit page, 3, vote, ballot => leaning_of(ballot.stance()))
+  draw_seats(edit page, 3, vote, ballot => leaning_of(ballot.family_vote()))
 
   for index, resource in Resource.all {
     heading = "{ink.symbol(resource)} {resource}"
@@ -122,7 +122,7 @@ fn draw_ballot(edit page: Frame, row: Int, ballot: Ballot, mover: Mover) {
     page.put(favors_left + 7 * index, row, ink.signed(number).pad_start(7), ink.of_sign(number))
   }
 
-  leaning = leaning_of(ballot.stance())
+  leaning = leaning_of(ballot.family_vote())
   page.put(2, row + 1, "{ballot.adults} {leaning.word}", ink.bold(leaning.style))
   page.put(resource_left, row + 1, ink.face(ballot.total()), ink.of_family(ballot.family))
   page.append(" {debate.reason(ballot, mover)}", ink.soft)
