@@ -1,6 +1,5 @@
 // The screens at dusk, where she sees how the Speaker's motion would fare, and then drafts her own.
 import extra/tui { Frame }
-import ./day_view
 import ./debate
 import ./draft { Draft }
 import ./family { Family, Resource }
@@ -8,6 +7,7 @@ import ./game { Game, Ruling }
 import ./ink
 import ./map_view { Extras, Mark, below, beside }
 import ./palace { Motion, Objection }
+import ./sidebar_view { row_of }
 import ./vote { Ballot, HerStand, Vote }
 import ./vote_view { Leaning }
 
@@ -79,14 +79,12 @@ fn draw_chamber(edit page: Frame, game: Game, heading: Str, mark: Mark) {
     page.append(family.title.pad_end(10), ink.bold(ink.of_family(family)))
     page.append("{game.seats.of(family)}".pad_start(2), ink.of_family(family))
     if game.relation(family).is_met {
-      page.put(beside + 2, row_of(family) + 2, day_view.wanted_rooms(game, family), ink.soft)
+      sidebar_view.draw_wanted_rooms(edit page, beside + 2, game, family)
     }
   }
 
-  day_view.draw_promise(edit page, game)
+  sidebar_view.draw_next_deadline(edit page, game)
 }
-
-fn row_of(family: Family) -> Int { 1 + 3 * Int(family) }
 
 fn draw_forecast(edit page: Frame, game: Game, motion: Motion) {
   // The wording would give away the name of a room that she hasn't seen.

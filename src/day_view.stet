@@ -5,6 +5,7 @@ import ./family { Family, Gift, Resource }
 import ./game { Game, daylight_hours }
 import ./ink
 import ./map_view { Extras, Mark }
+import ./sidebar_view
 import ./story
 
 // The rows between her satchel and the list of keys.
@@ -23,11 +24,11 @@ pub fn draw(edit page: Frame, app: App) {
   map_view.draw_legend(edit page)
   if game.agenda is :notice(_) { map_view.draw_banner(edit page, story.banner(game)) }
 
-  for index, family in Family.all {
-    draw_notes(edit page, 1 + 3 * index, game, family, app.highlighted == some(family))
+  for family in Family.all {
+    draw_notes(edit page, game, family, app.highlighted == some(family))
   }
 
-  draw_promise(edit page, game)
+  sidebar_view.draw_next_deadline(edit page, game)
   page.put(map_view.beside, 17, "Record to beat: {app.challenge.record} nights", ink.soft)
   draw_satchel(edit page, game)
   message = if app.highlighted is some(family) { story.range(game, family) } else { app.message }
@@ -49,8 +50,8 @@ pub fn draw(edit page: Frame, app: App) {
   ])
 }
 
-fn draw_notes(edit page: Frame, top: Int, game: Game, family: Family, is_highlighted: Bool) {
-  left = map_view.beside
+fn draw_notes(edit page: Frame, game: Game, family: Family, is_highlighted: Bool) {
+  (left, top) = (map_view.beside, sidebar_view.row_of(family))
   style = ink.of_family(family)
   page.put(
     left,
@@ -76,26 +77,7 @@ fn draw_notes(edit page: Frame, top: Int, game: Game, family: Family, is_highlig
   }
 
   page.append(" ♦ {wishes.favorite}", ink.soft)
-  page.put(left + 1, top + 2, wanted_rooms(game, family), ink.soft)
-}
-
-pub fn wanted_rooms(game: Game, family: Family) -> Text {
-  titles = game.wishes_of(family).wanted_rooms.map(room => game.palace.rooms[room].place.title)
-  "♥ {titles.join(", ")}"
-}
-
-// If she takes back a room that she has delivered, several promises can be waiting. This shows the
-// one that's due first.
-pub fn draw_promise(edit page: Frame, game: Game) {
-  waiting = Family.all.filter_map(each => if game.pledge_of(each) is :promised(night) {
-    some((each, night))
-  } else {
-    none
-  })
-
-  (family, last_night) = waiting.min_by(((_, night)) => night) else return
-  reminder = "♥ {family.title} by night {last_night}!"
-  page.put(map_view.beside, 16, reminder, ink.bold(ink.of_family(family)))
+  sidebar_view.draw_wanted_rooms(edit page, left + 1, game, family)
 }
 
 fn draw_satchel(edit page: Frame, game: Game) {

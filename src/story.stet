@@ -29,14 +29,14 @@ pub fn names(families: [Family]) -> Text { listed(families.map(family => "{famil
 
 pub fn room_name(game: Game, room: Room) -> Text { "the {game.palace.rooms[room].place.title}" }
 
-fn wanted_rooms(game: Game, family: Family) -> Text {
+fn either_wanted_room(game: Game, family: Family) -> Text {
   listed(game.wishes_of(family).wanted_rooms.map(room => room_name(game, room)), "or")
 }
 
 pub fn introduction(game: Game, family: Family) -> Text {
   wishes = game.wishes_of(family)
   prized = Resource.all.sorted_by(resource => -wishes.tastes.get(resource))[0]
-  "{greeting(family)} The {family.title} prize {prized}, want {wanted_rooms(game, family)}, "
+  "{greeting(family)} The {family.title} prize {prized}, want {either_wanted_room(game, family)}, "
     + "and would love a {wishes.favorite}."
 }
 
@@ -109,7 +109,7 @@ pub fn pledge_collected(game: Game, family: Family) -> Text {
       + "If they're without one after night {last_night}, they'll count {pledge_favors} against you."
   }
 
-  "{offer}. In return, you promise to win them {wanted_rooms(game, family)} by night {last_night}. "
+  "{offer}. In return, you promise to win them {either_wanted_room(game, family)} by night {last_night}. "
     + "If you fail, they'll count {pledge_favors} against you."
 }
 
@@ -124,7 +124,7 @@ pub fn rebuffed(rebuff: Rebuff) -> Text {
 
 pub fn range(game: Game, family: Family) -> Text {
   "The {family.title} forage in the bright rooms, which are up to two open doors from their own. "
-    + "They want {wanted_rooms(game, family)} (♥)."
+    + "They want {either_wanted_room(game, family)} (♥)."
 }
 
 // Suggests something that she could do now, in one row. The message above it may be about any
