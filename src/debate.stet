@@ -3,7 +3,7 @@ import ./family { Family, Resource }
 import ./game { Game, Minutes, Ruling, Warning, pledge_favors }
 import ./palace { Motion, Objection }
 import ./story { room_name }
-import ./vote { Ballot, Mover }
+import ./vote { Ballot, FamilyVote, Mover }
 
 pub fn wording(game: Game, motion: Motion) -> Text {
   match motion {
@@ -39,23 +39,28 @@ pub fn reason(ballot: Ballot, mover: Mover = :mapmaker) -> Text {
   worst_first = Resource.all.sorted_by(resource => ballot.gain_in(resource))
   (worst, best) = (worst_first[0], worst_first[worst_first.size - 1])
   gain = ballot.gain()
-  is_opposed = mover is :speaker(_, :opposed)
+  her_side: FamilyVote = if mover is :speaker(_, :opposed) { :nay } else { :aye }
+  is_on_her_side = ballot.family_vote() == her_side
   match ballot.family_vote() {
-    :aye if mover is :speaker(family, _) and family == ballot.family =>
-      "\"More {best} for us. That's why we moved it.\""
-    :aye if is_opposed and gain <= 0 =>
-      "\"You broke your word. If you're against it, we're for it.\""
-    :nay if is_opposed and gain > 0 => "\"We'd like the {best}, but we owe you more than that.\""
-    :nay if is_opposed and gain == 0 => "\"It's all one to us, and we do owe you.\""
-    :nay if is_opposed => "\"Hands off our {worst}!\""
-    :aye if gain > 0 => "\"More {best} for us? We'd have proposed it ourselves.\""
-    :aye if gain == 0 => "\"It's all one to us, and we do owe you.\""
-    :aye => "\"It costs us {worst}, but we owe you more than that.\""
-    :nay if gain >= 0 => "\"You promised us a room. We remember.\""
-    :nay if ballot.total() > gain => "\"We owe you something, but not that much {worst}.\""
-    :nay => "\"Hands off our {worst}!\""
     :abstain if gain == 0 => "\"It's all one to us. Wake us when it's over.\""
     :abstain => "\"With the favors counted, it comes out exactly even.\""
+
+    // It follows its own interest.
+    :aye if mover is :speaker(family, _) and family == ballot.family =>
+      "\"More {best} for us. That's why we moved it.\""
+    :aye if gain > 0 => "\"More {best} for us? We'd have proposed it ourselves.\""
+    :nay if gain < ballot.total() and not is_on_her_side =>
+      "\"We owe you something, but not that much {worst}.\""
+    :nay if gain < 0 => "\"Hands off our {worst}!\""
+
+    // What it owes has brought it to her side.
+    _ if is_on_her_side and gain == 0 => "\"It's all one to us, and we do owe you.\""
+    :aye if is_on_her_side => "\"It costs us {worst}, but we owe you more than that.\""
+    :nay if is_on_her_side => "\"We'd like the {best}, but we owe you more than that.\""
+
+    // A broken promise has turned it against her.
+    :aye => "\"You broke your word. If you're against it, we're for it.\""
+    :nay => "\"You promised us a room. We remember.\""
   }
 }
 
