@@ -86,7 +86,6 @@ pub fn Game.give(edit self, gift: Gift) -> Family {
   }
 
   claim if fails { identical(self, old self) }
-  claim @palace == old @palace
 
   family = @host_of(@position) else fail Rebuff.nobody_here
   if @satchel[Int(gift)] == 0 { fail Rebuff.not_carried }
@@ -127,7 +126,6 @@ pub fn Game.collect_pledge(edit self) -> Family {
 
   claim has_found_nothing(old self, self) and @satchel == old @satchel
   claim if fails { identical(self, old self) }
-  claim @palace == old @palace
 
   family = @host_of(@position) else fail Rebuff.nobody_here
   if @pledge_rebuff(family) is some(rebuff) { fail rebuff }

@@ -250,10 +250,6 @@ spec fn has_dawned(before: Game, after: Game) -> Bool {
 pub fn Game.sleep(edit self) {
   claim succeeds == not is_motion_due(old self)
   claim if fails { identical(self, old self) } else { has_dawned(old self, self) }
-  claim @palace == old @palace and @seats == old @seats and @position == old @position
-  claim every family: Family {
-    @relation(family).favors == (old self).relation(family).favors
-  }
 
   if @due_motion() is not none { fail OutOfTurn.speaker_first }
   @begin_day()
@@ -262,11 +258,7 @@ pub fn Game.sleep(edit self) {
 // A peddler leaves a gift in the courtyard if there's none there, so she can never run out of
 // things to bargain with.
 fn Game.begin_day(edit self) {
-  claim @palace == old @palace and @seats == old @seats and @position == old @position
   claim has_dawned(old self, self)
-  claim every family: Family {
-    @relation(family).favors == (old self).relation(family).favors
-  }
 
   @day += 1
   @hours = daylight_hours

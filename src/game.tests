@@ -72,7 +72,7 @@ test "there's nobody to bargain with in an empty room" {
   expect game.collect_pledge() fails :nobody_here
 }
 
-test "she can have only one promise waiting" {
+test "a family pledges once, and one that still wants a room won't while another is waiting" {
   var game = sample_game()
   expect game.collect_pledge() == :langurs and game.pledge_of(:langurs) == :promised(3)
   expect game.collect_pledge() fails :already_pledged

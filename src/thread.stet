@@ -63,7 +63,7 @@ pub fn Game.hurry_back(edit self) {
   claim (fails Snag.already_back) == (old @position == courtyard)
   claim if fails Snag.too_dark(needed) { needed == rooms_to_enter }
 
-  // She's never left waiting for daylight that wouldn't help.
+  // Daylight is blamed only when hours are all that she lacks, even if no day has enough.
   claim (fails Snag.too_dark(_)) == (rooms_to_enter > old @hours and is_thread_open(old self))
 
   // If any door on the thread is shut, she's told of the first that she'd come to.

@@ -6,6 +6,7 @@ import ./player {
   after_bytes, after_keys, app_for, dots_on_map, palace_after, press_keys, rows_on_screen,
   whereabouts, words_on_screen,
 }
+import ./samples
 import ./story
 
 test "each step pays out the thread, and a step onto it winds it in" {
@@ -85,6 +86,20 @@ test "if it's too late to follow the thread, she can in the morning" {
   expect words_on_screen(app).contains("You pick up a comb.")
 }
 
+test "a thread that takes over 10 hours has to be wound in on foot first" {
+  var setup = samples.sample_setup()
+  for (a, b) in grid.adjoining_pairs() { setup.palace.set_between(a, b, :open_door) }
+  var app = app_for(samples.game_without_notices(setup))
+  press_keys(edit app, "awwwddd\rnsaas\rn")
+  expect app.game.hours == 10
+  check_refusal(
+    edit app,
+    "Following your thread back takes 11 hours, and there isn't enough daylight.",
+  )
+  press_keys(edit app, "w\rnb")
+  expect whereabouts(app) == ("Courtyard", 0)
+}
+
 test "she meets the Speaker as she arrives, and a motion that would have lapsed stands" {
   var app = palace_after(13, "\rpw\rw\r\rw\r")
   expect whereabouts(app).0 == "Treasury"
@@ -137,7 +152,7 @@ test "with too few hours and a shut door, she's told of the door" {
   expect game.hurry_back() fails Snag.shut_door(11, 16)
 }
 
-test "b doesn't have her wait for daylight that wouldn't help, and she can walk round today" {
+test "b names the shut door and not the daylight, and she can walk round today" {
   var app = palace_after(304, "\raw\r\t\t\r\rdds")
   check_refusal(
     edit app,

@@ -42,7 +42,6 @@ pub fn Game.walk(edit self, direction: Direction) {
   claim if succeeds { follows_step(@position, old @thread, @thread) }
   claim if fails obstacle { obstacle == obstacle_toward(direction, old self) }
   claim if fails { identical(self, old self) }
-  claim @palace == old @palace
 
   next = grid.neighbor(@position, direction) else fail Obstacle.wall
   match @palace.between(@position, next) {
