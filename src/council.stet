@@ -215,6 +215,7 @@ fn Game.settle(edit self, take held: Vote, mover: Mover) -> Minutes {
   proved require @agenda is not :notice(_) and is_in_order(held.motion, self)
   proved require held.ballots.size == family_count
   proved require every family: Family { held.ballots[Int(family)].family == family }
+  claim succeeds
 
   var minutes = Minutes { night: @day, vote: held, mover }
   if minutes.vote.is_carried() {

@@ -115,9 +115,10 @@ fn buy_door(edit game: Game, near: Room, far: Room) {
 
   // This is enough even for a family to which she has broken her word.
   earn_favors(edit game, pledge_favors + 1 - loser.gain())
-  minutes = game.propose(:open(near, far))
-  prove every i in 0..family_count { minutes.vote.ballots[i].family_vote() is :aye }
-  proof vote.carries_if_unanimous(minutes.vote)
+  bought = game.forecast(:open(near, far))
+  prove every i in 0..family_count { bought.ballots[i].family_vote() is :aye }
+  proof vote.carries_if_unanimous(bought)
+  _ = game.propose(:open(near, far))
 }
 
 fn earn_favors(edit game: Game, wanted: Int) {
