@@ -1,6 +1,8 @@
 // Her own council: pointing at a motion, its forecast, and proposing it or passing.
 import random
-import ./player { app_for, play, press_keys, rows_on_screen, sample_app, sample_screen }
+import ./player {
+  app_for, palace_after, play, press_keys, rows_on_screen, sample_app, sample_screen, screen_of,
+}
 import ./samples
 
 test "the pointer stops at the doors that she knows, and Tab finds the shut one" {
@@ -61,4 +63,10 @@ test "she can go back to her day, or pass the night without a motion" {
 test "the council's screen reminds her what the families want" {
   screen = sample_screen("p\r")
   expect screen.contains("♥ Cistern, Armory") and screen.contains("♥ Langurs by night 3!")
+}
+
+const readme: [u8] = embed "../README.md"
+
+test "the first vote in README.md comes out as it's shown" {
+  expect readme.contains(screen_of(palace_after(9, "\rwp3\rdd3\r")))
 }
