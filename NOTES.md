@@ -41,8 +41,7 @@
 - While she stands where the motion would lapse, the banner says so and the arrows stay, and it stands again if she walks back. A lapsed motion has no minutes, and may come again on another day.
 
 ### The thread
-- `b` names the first shut door on the thread that she'd come to, however many hours she has.
-- She meets nobody on the way back, but meets the Speaker and picks up any gift as she arrives. "You follow your thread back." takes the place of the Courtyard's description.
+- With `b`, she meets nobody on the way back, but meets the Speaker and picks up any gift as she arrives. "You follow your thread back." takes the place of the Courtyard's description.
 - The map shows the thread only by day. A shut door that it runs through has a `·` on gold, between two `▒`. In a side wall, a notice of that door makes it `▼`, `▒`, `▲`, with no dot, and the arrow for a room beside it takes the place of the upper `▒`.
 
 ### Old minutes and other keys
